@@ -1,0 +1,19 @@
+# Notes
+
+## Open questions
+- SPEC.md asks that the heap work "wherever its bytes are copied". Stet has no raw addresses, so
+  this is taken to mean two things: a copy of the bytes opens as a working arena with no link
+  rewritten, and links can be followed in place at any offset of any buffer. Blocks never move
+  within a heap, so there's no compaction.
+
+## Rules that must always hold
+1. Rolling back gives me the heap of that frame byte for byte, free space included.
+2. A frame that's too old, or was never saved, is refused, and the refusal changes nothing. Every
+   other frame can be restored.
+3. Live blocks never overlap, and nothing that I write to one can reach another block or the
+   allocator's bookkeeping.
+4. After the heap's bytes are copied elsewhere, every link leads to the same object as before.
+5. The same calls on the same bytes give the same bytes, so a replay, a copy and the other player's
+   machine all agree.
+6. Freed space is never lost: an allocation is refused only when no gap is large enough.
+7. A snapshot costs only the pages that were written, however large the heap is.
