@@ -1,0 +1,98 @@
+fn blank(page_count: Size, history: History) -> Pages {
+  Pages(List.filled(page_count * page_size, u8(0)), history, 0)
+}
+
+test "a write that straddles two pages is undone in both" {
+  var pages = blank(2, 1)
+  frame = pages.snapshot()
+  pages.store32(0, 7)  // The first page is already dirty when the second is reached.
+  pages.store32(page_size - 2, 0xffff_ffff)
+  pages.roll_back(frame)
+  expect pages.bytes.all(byte => byte == 0)
+}
+
+test "only the last few frames can be restored" {
+  var pages = blank(1, 3)
+  expect pages.roll_back(0) fails :not_saved
+  for frame in 0..5 {
+    pages.store32(0, u32(frame))
+    expect pages.snapshot() == frame
+  }
+
+  expect pages.roll_back(each(Int.min_value(), -1, 1)) fails :too_old
+  expect pages.roll_back(each(5, Int.max_value())) fails :not_saved
+  pages.roll_back(2)
+  expect pages.bytes.load_le32(0) == 2
+
+  // Going back neither revives a forgotten frame nor keeps an undone one.
+  expect pages.roll_back(1) fails :too_old
+  expect pages.roll_back(3) fails :not_saved
+}
+
+test "one busy frame doesn't make the pool grow again each time around the ring" {
+  var pages = blank(16, 4)
+  for frame in 0..100 {
+    _ = pages.snapshot()
+    pages.writable(0, if frame % 5 == 0 { 16 * page_size } else { 1 }).fill(1)
+  }
+
+  expect pages.copies.size == (16 + 3) * page_size
+}
+
+// The plain version copies every byte at every snapshot.
+data FullCopy { frame: Int, bytes: List<u8>, written_since: Set<Int> = Set() }
+
+type PageNumber = Int where 0 <= it <= 4
+type SmallHistory = Int where 1 <= it <= 4
+type Distance = Int where -1 <= it <= 5
+
+// The ends of a write are given as a page boundary and a nudge, since mistakes gather there.
+type Step = write(PageNumber, i8, PageNumber, i8, u8) | snapshot | back(Distance)
+
+fn near_boundary(page: PageNumber, nudge: i8) -> Int {
+  (page * page_size + nudge).clamp(0, 4 * page_size)
+}
+
+test "it agrees with a full copy of every frame" (
+  history: SmallHistory,
+  first_frame: u8,
+  steps: List<Step>,
+) {
+  var bytes = List.filled_by(4 * page_size, at => u8(at % 251))
+  var pages = Pages(bytes, history, first_frame), kept = List<FullCopy>(), next = Int(first_frame)
+  for step in steps {
+    match step {
+      :write(page_a, nudge_a, page_b, nudge_b, value) => {
+        (a, b) = (near_boundary(page_a, nudge_a), near_boundary(page_b, nudge_b))
+        pages.writable(min(a, b), (a - b).abs()).fill(value)
+        for at in min(a, b)..max(a, b) {
+          bytes[at] = value
+          if edit kept.last() is some(newest) { newest.written_since.add(at / page_size) }
+        }
+      }
+      :snapshot => {
+        expect pages.snapshot() == next
+        kept.push(FullCopy { frame: next, bytes })
+        if kept.size > history { kept.remove(0) }
+        next += 1
+      }
+      :back(distance) => {
+        frame = next - 1 - distance
+        if kept.find_where(full => full.frame == frame) is some(index) {
+          pages.roll_back(frame)
+          kept.truncate(index + 1)
+          kept[index].written_since = Set()
+          bytes = kept[index].bytes
+          next = frame + 1
+        } else if frame >= next {
+          expect pages.roll_back(frame) fails :not_saved
+        } else {
+          expect pages.roll_back(frame) fails :too_old
+        }
+      }
+    }
+
+    expect pages.bytes == bytes
+    expect pages.saved_pages() == kept.sum(full => full.written_since.size)
+  }
+}
