@@ -1,0 +1,186 @@
+// An allocator that keeps all of its bookkeeping in the heap that it manages, so that rewinding or
+// copying the bytes rewinds or copies the allocator too. All numbers are little-endian.
+//
+//     0    signature
+//     4    the heap's size
+//     8    a link to the root block
+//     12   the total size of the gaps
+//     16   a bit for each bin, set if it has a gap
+//     48   for each bin, a link to its first gap
+//     864  a bit for each granule, set if a live block starts there
+//     ...  blocks and gaps, end to end, with no two gaps side by side
+//
+// A live block has its size, the span of the gap just before it or 0, and then its contents. A gap
+// has its span, an unused word, and links to the next and the previous gap in its bin.
+import ./bins { Bin, Span, bin_count, bin_of, granule }
+import ./links { max_heap_size }
+import ./pages { Pages }
+
+const signature: u32 = 0x314b_4252  // "RBK1"
+const heap_size_at = 4
+pub const root_at = 8
+const free_bytes_at = 12
+const bin_bits_at = 16
+const bin_words = 4
+const first_gaps_at = 48
+const live_bits_at = 864
+
+// These are offsets from the start of a block or a gap.
+const gap_before = 4
+pub const header_size = 8
+const next_gap = 8
+const previous_gap = 12
+
+// Lays out an empty heap in bytes that are all 0.
+pub fn format(edit pages: Pages) {
+  require pages.bytes.size <= max_heap_size
+
+  size = pages.bytes.size
+  start = blocks_start(size)
+  pages.store32(0, signature)
+  pages.store32(heap_size_at, u32(size))
+  pages.store32(free_bytes_at, u32(size - start))
+  add_gap(edit pages, start, size - start)
+}
+
+// Returns the position of a new block whose contents are `size` zeros, or none if no gap fits it.
+pub fn allocate(edit pages: Pages, size: Size) -> Int? {
+  claim if result is none { identical(pages, old pages) }
+
+  span = span_for(size)
+  if span > free_bytes(pages.bytes) { return none }
+  at = try find_gap(pages.bytes, span)
+  left_over = remove_gap(edit pages, at) - span
+  if left_over > 0 {
+    add_gap(edit pages, at + span, left_over)
+  } else {
+    set_gap_before(edit pages, at + span, 0)
+  }
+
+  edit block = pages.writable(at, header_size + size)
+  block.fill(0)
+  block.store_le32(0, u32(size))
+  flip_live_bit(edit pages, at)
+  pages.store32(free_bytes_at, u32(free_bytes(pages.bytes) - span))
+  at
+}
+
+// Turns a live block into a gap, merged with any gap on either side.
+pub fn free(edit pages: Pages, at: Int) {
+  require is_live(pages.bytes, at)
+
+  span = span_for(block_size(pages.bytes, at))
+  start = at - word(pages.bytes, at + gap_before)
+  if start < at { _ = remove_gap(edit pages, start) }
+
+  var end = at + span
+  if end < pages.bytes.size and not is_live(pages.bytes, end) { end += remove_gap(edit pages, end) }
+
+  flip_live_bit(edit pages, at)
+  add_gap(edit pages, start, end - start)
+  pages.store32(free_bytes_at, u32(free_bytes(pages.bytes) + span))
+}
+
+// Whether a live block starts at `at`. This doesn't look at the header, which the contents of
+// another block could imitate.
+pub inline fn is_live(bytes: [u8], at: Int) -> Bool {
+  0 <= at < bytes.size and at % granule == 0 and (bytes[live_byte(at)] & live_mask(at)) != 0
+}
+
+// The size that a live block was allocated with.
+pub fn block_size(bytes: [u8], at: Int) -> Size { word(bytes, at) }
+
+pub fn free_bytes(bytes: [u8]) -> Size { word(bytes, free_bytes_at) }
+
+pub inline fn set_link(edit pages: Pages, at: Int, target: Int?) {
+  pages.store32(at, links.encode(at, target))
+}
+
+fn find_gap(bytes: [u8], span: Span) -> Int? {
+  // A block of the same size that was just freed is first in this bin, and its page is likely to be
+  // dirty already.
+  bin = bin_of(span)
+  var candidate = links.follow(bytes, first_gap_at(bin))
+  if candidate is some(gap) and word(bytes, gap) >= span { return gap }
+
+  if next_bin_in_use(bytes, bin) is some(higher) {
+    return links.follow(bytes, first_gap_at(higher))
+  }
+
+  // Plain TLSF would give up here, though a later gap in this bin may fit.
+  while candidate is some(gap) and word(bytes, gap) < span {
+    candidate = links.follow(bytes, gap + next_gap)
+  }
+
+  candidate
+}
+
+// Returns the lowest bin above this one that has a gap.
+fn next_bin_in_use(bytes: [u8], bin: Bin) -> Bin? {
+  var mask = ~u64(1) <<% (bin % 64)
+  for index in bin / 64..bin_words {
+    bits = bytes.load_le64(bin_bits_at + 8 * index) & mask
+    if bits != 0 { return 64 * index + bits.trailing_zeros() }
+    mask = u64.max_value()
+  }
+
+  none
+}
+
+fn add_gap(edit pages: Pages, at: Int, span: Span) {
+  bin = bin_of(span)
+  next = links.follow(pages.bytes, first_gap_at(bin))
+  pages.store32(at, u32(span))
+  set_link(edit pages, at + next_gap, next)
+  set_link(edit pages, at + previous_gap, none)
+  set_link(edit pages, first_gap_at(bin), at)
+  if next is some(gap) {
+    set_link(edit pages, gap + previous_gap, at)
+  } else {
+    flip_bin_bit(edit pages, bin)
+  }
+
+  set_gap_before(edit pages, at + span, span)
+}
+
+// Takes a gap out of its bin, and returns its span.
+fn remove_gap(edit pages: Pages, at: Int) -> Span {
+  span: Span = word(pages.bytes, at)
+  next = links.follow(pages.bytes, at + next_gap)
+  previous = links.follow(pages.bytes, at + previous_gap)
+  if next is some(gap) { set_link(edit pages, gap + previous_gap, previous) }
+  if previous is some(gap) {
+    set_link(edit pages, gap + next_gap, next)
+  } else {
+    bin = bin_of(span)
+    set_link(edit pages, first_gap_at(bin), next)
+    if next is none { flip_bin_bit(edit pages, bin) }
+  }
+
+  span
+}
+
+// Tells the block at `at`, unless the heap ends there, how long the gap before it is.
+fn set_gap_before(edit pages: Pages, at: Int, span: Int) {
+  if at < pages.bytes.size { pages.store32(at + gap_before, u32(span)) }
+}
+
+fn flip_live_bit(edit pages: Pages, at: Int) {
+  pages.writable(live_byte(at), 1)[0] ^= live_mask(at)
+}
+
+fn flip_bin_bit(edit pages: Pages, bin: Bin) {
+  pages.writable(bin_bits_at + bin / 8, 1)[0] ^= u8(1) << (bin % 8)
+}
+
+fn live_byte(at: Size) -> Int { live_bits_at + at / granule / 8 }
+
+fn live_mask(at: Size) -> u8 { u8(1) << (at / granule % 8) }
+
+fn first_gap_at(bin: Bin) -> Int { first_gaps_at + links.link_size * bin }
+
+fn blocks_start(heap_size: Size) -> Int { live_byte(heap_size).round_up(granule) }
+
+fn span_for(size: Size) -> Int { (header_size + size).round_up(granule) }
+
+fn word(bytes: [u8], at: Int) -> Size { bytes.load_le32(at) }
