@@ -1,0 +1,67 @@
+test "numbers read back, and lie little-endian in the block" {
+  var arena = Arena(4096, 1)
+  block = arena.allocate(13)
+  arena.set_u8(block, 0, 0xaa)
+  arena.set_i32(block, 1, -2)
+  arena.set_u64(block, 5, 0x0807_0605_0403_0201)
+  expect arena.get_u8(block, 0) == 0xaa and arena.get_i32(block, 1) == -2
+  expect arena.get_u64(block, 5) == 0x0807_0605_0403_0201
+  expect arena.get_bytes(block, 0, 13) == [0xaa, 0xfe, 0xff, 0xff, 0xff, 1, 2, 3, 4, 5, 6, 7, 8]
+}
+
+test "a size is rounded up to whole pages, and the smallest arena works" {
+  var arena = Arena(1, 1)
+  expect arena.bytes().size == page_size
+  expect arena.allocate(each(page_size, 1 << 32, 1 << 56)) fails OutOfSpace { .. }
+  expect arena.size_of(arena.allocate(0)) == 0
+}
+
+test "a field outside its block is refused, even in the block's padding" {
+  var arena = Arena(4096, 1)
+  block = arena.allocate(10)
+  _ = arena.allocate(10)
+  before = copy arena.bytes()
+  offset = each(Int.min_value(), -8, -1, 7, 24, Int.max_value())
+  expect arena.set_i32(block, offset, -1) fails :out_of_bounds
+  expect arena.get_i32(block, offset) fails :out_of_bounds
+  expect arena.bytes() == before
+}
+
+test "a freed block is refused, even when another block's contents imitate its header" {
+  var arena = Arena(4096, 1)
+  first = arena.allocate(8)
+  stale = arena.allocate(8)
+  header = copy arena.bytes()[stale.header()..stale.position]
+  arena.free(first)
+  arena.free(stale)
+  cover = arena.allocate(100)
+  arena.edit_bytes(cover, stale.header() - cover.position, 8).copy_from(header)
+  expect arena.free(stale) fails :not_live
+  expect arena.set_u8(stale, 0, 1) fails :not_live
+}
+
+test "a block from a larger arena is refused" {
+  var large = Arena(1 << 20, 1)
+  expect Arena(4096, 1).get_u8(large.allocate(1), 0) fails :not_live
+}
+
+test "a rollback undoes an allocation and a free" {
+  var arena = Arena(4096, 2)
+  kept = arena.allocate(4)
+  arena.set_i32(kept, 0, 42)
+  frame = arena.snapshot()
+  undone = arena.allocate(4)
+  arena.free(kept)
+  arena.roll_back(frame)
+  expect arena.get_i32(kept, 0) == 42 and not arena.is_live(undone)
+  expect arena.allocate(4) == undone
+}
+
+test "a snapshot of a large heap holds only the pages that were written" {
+  var arena = Arena(8 << 20, 8)
+  block = arena.allocate(4 << 20)
+  _ = arena.snapshot()
+  expect arena.saved_pages() == 0
+  for offset in [0, 1, 2 << 20, 3 << 20] { arena.set_u8(block, offset, 1) }
+  expect arena.saved_pages() == 3
+}
