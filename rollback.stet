@@ -14,6 +14,9 @@ import ./core/pages { Pages }
 // Changes are tracked and saved in pages of this many bytes.
 pub const page_size = pages.page_size
 
+// A link takes this many bytes of its block.
+pub const link_size = links.link_size
+
 // A link is a 32-bit distance, which limits a heap to 2 GiB.
 pub type HeapSize = Int where 1 <= it <= links.max_heap_size
 
@@ -29,13 +32,14 @@ OutOfSpace is Shown {
   fn text(self) -> Text { "the arena has no room for a block of {@size} bytes" }
 }
 
-pub type AccessError = not_live | out_of_bounds
+pub type AccessError = not_live | out_of_bounds | broken_link
 
 AccessError is Shown {
   fn text(self) -> Text {
     match self {
       :not_live => "that block isn't live in this arena"
       :out_of_bounds => "that field doesn't fit inside its block"
+      :broken_link => "that link doesn't lead to a live block"
     }
   }
 }
@@ -178,4 +182,38 @@ inline fn Arena.locate(self, block: Block, offset: Int, size: Size) -> Int fails
   room_in_block = @size_of(block)
   if not 0 <= offset <= room_in_block - size { fail :out_of_bounds }
   block.position + offset
+}
+
+// Links. A link is stored as its distance from its target, so copying one's bytes to another field
+// changes where it leads. Use `get_link` and `set_link` for that. A new block's links are all none.
+
+pub inline fn Arena.get_link(self, block: Block, offset: Int) -> Block? fails AccessError {
+  claim if succeeds and result is some(target) { @is_live(target) }
+
+  @link_at(@locate(block, offset, link_size))
+}
+
+pub inline fn Arena.set_link(edit self, block: Block, offset: Int, target: Block?)
+    fails AccessError {
+  claim if fails { identical(self, old self) }
+
+  @set_link_at(@locate(block, offset, link_size), target)
+}
+
+// The root is the link that a game finds the rest of its state from, after a rollback or a copy.
+pub fn Arena.root(self) -> Block? fails AccessError { @link_at(allocator.root_at) }
+
+pub fn Arena.set_root(edit self, target: Block?) fails AccessError {
+  @set_link_at(allocator.root_at, target)
+}
+
+inline fn Arena.link_at(self, at: Int) -> Block? fails AccessError {
+  header = try links.follow(@pages.bytes, at)
+  if not allocator.is_live(@pages.bytes, header) { fail :broken_link }
+  block_with_header(header)
+}
+
+inline fn Arena.set_link_at(edit self, at: Int, target: Block?) fails AccessError {
+  if target is some(block) and not @is_live(block) { fail :not_live }
+  allocator.set_link(edit @pages, at, target?.header())
 }

@@ -65,3 +65,33 @@ test "a snapshot of a large heap holds only the pages that were written" {
   for offset in [0, 1, 2 << 20, 3 << 20] { arena.set_u8(block, offset, 1) }
   expect arena.saved_pages() == 3
 }
+
+test "a block's first field can link to the block itself" {
+  var arena = Arena(4096, 1)
+  block = arena.allocate(link_size)
+  expect arena.get_link(block, 0) is none
+  arena.set_link(block, 0, block)
+  expect arena.get_link(block, 0) == block
+  arena.set_link(block, 0, none)
+  expect arena.get_link(block, 0) is none
+}
+
+test "a link to a freed block can be neither followed nor made" {
+  var arena = Arena(4096, 1)
+  holder = arena.allocate(link_size)
+  target = arena.allocate(1)
+  arena.set_link(holder, 0, target)
+  arena.set_root(target)
+  arena.free(target)
+  expect arena.get_link(holder, 0) fails :broken_link
+  expect arena.root() fails :broken_link
+  expect arena.set_link(holder, 0, target) fails :not_live
+  expect arena.set_root(target) fails :not_live
+}
+
+test "a number that's read as a link is refused" {
+  var arena = Arena(4096, 1)
+  block = arena.allocate(link_size)
+  arena.set_i32(block, 0, each(i32.min_value(), -i32(block.position), 1, 8, i32.max_value()))
+  expect arena.get_link(block, 0) fails :broken_link
+}
