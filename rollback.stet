@@ -24,6 +24,7 @@ pub type HeapSize = Int where 1 <= it <= links.max_heap_size
 pub type History = pages.History
 
 pub type RollbackError = pages.RollbackError
+pub type LoadError = allocator.LoadError
 
 // No gap in the heap is large enough for a block of this size.
 pub data OutOfSpace { size: Size }
@@ -62,6 +63,19 @@ pub fn Arena.new(size: HeapSize, history: History) -> Arena {
   var heap = Pages(List.filled(size.round_up(page_size), u8(0)), history, 0)
   allocator.format(edit heap)
   Arena { pages: heap }
+}
+
+// Opens a copy of another arena's `bytes()`, without changing any of them. Its Blocks and links are
+// good here too, but its snapshots aren't copied. The first snapshot here is `next_frame`.
+pub fn Arena.from_bytes(bytes: [u8], history: History, next_frame: Size = 0) -> Arena
+    fails LoadError {
+  claim if succeeds { result.bytes() == bytes and result.history() == history }
+  claim if succeeds {
+    result.oldest_frame() == next_frame and result.next_frame() == next_frame
+  }
+
+  allocator.validate(bytes)
+  Arena { pages: Pages(bytes, history, next_frame) }
 }
 
 // The whole heap: blocks, free space and bookkeeping. Hash it to check that two players agree.
@@ -205,6 +219,15 @@ pub fn Arena.root(self) -> Block? fails AccessError { @link_at(allocator.root_at
 
 pub fn Arena.set_root(edit self, target: Block?) fails AccessError {
   @set_link_at(allocator.root_at, target)
+}
+
+// Follows a link in place, in any buffer that a heap was copied into, and returns where its
+// target's contents start in that buffer. It needn't know where the heap begins, and so can't check
+// that the target is live.
+pub fn follow_link(buffer: [u8], at: Int) -> Int? {
+  require 0 <= at <= buffer.size - link_size
+
+  (try links.follow(buffer, at)) + header_size
 }
 
 inline fn Arena.link_at(self, at: Int) -> Block? fails AccessError {

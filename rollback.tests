@@ -95,3 +95,22 @@ test "a number that's read as a link is refused" {
   arena.set_i32(block, 0, each(i32.min_value(), -i32(block.position), 1, 8, i32.max_value()))
   expect arena.get_link(block, 0) fails :broken_link
 }
+
+test "a copy has the same objects, and numbers its frames from where it's told" {
+  var arena = Arena(4096, 2)
+  block = arena.allocate(4)
+  arena.set_i32(block, 0, 42)
+  arena.set_root(block)
+
+  var moved = Arena.from_bytes(arena.bytes(), 2, 900)
+  expect moved.root() == block and moved.get_i32(block, 0) == 42
+  expect moved.roll_back(899) fails :too_old
+  expect moved.snapshot() == 900
+}
+
+test "bytes that aren't exactly one heap are refused" {
+  bytes = copy Arena(4096, 1).bytes()
+  expect Arena.from_bytes(bytes[each(1, 4096)..], 1) fails :not_a_heap
+  expect Arena.from_bytes(bytes[..each(4, 2048, 4095)], 1) fails :wrong_size
+  expect Arena.from_bytes(bytes + bytes, 1) fails :wrong_size
+}

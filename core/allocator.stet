@@ -12,9 +12,11 @@
 //
 // A live block has its size, the span of the gap just before it or 0, and then its contents. A gap
 // has its span, an unused word, and links to the next and the previous gap in its bin.
+part validation
+
 import ./bins { Bin, Span, bin_count, bin_of, granule }
 import ./links { max_heap_size }
-import ./pages { Pages }
+import ./pages { Pages, page_size }
 
 const signature: u32 = 0x314b_4252  // "RBK1"
 const heap_size_at = 4

@@ -82,6 +82,7 @@ fn Checked.free(edit self, pick: Int) {
 }
 
 fn Checked.compare(self) {
+  expect validate(@heap.bytes) succeeds
   expect free_bytes(@heap.bytes) == @gaps().sum(((from, to)) => to - from)
   for block in @live {
     expect is_live(@heap.bytes, block.at) and block_size(@heap.bytes, block.at) == block.size
@@ -123,4 +124,58 @@ test "the same holds in a long run on a crowded heap" (seed: u32) {
   }
 
   checked.free_everything()
+}
+
+// It has gaps at both ends, and three that share a bin.
+fn fragmented_heap() -> Pages {
+  var heap = empty_heap(2048)
+  blocks = [40, 3, 20, 8, 20, 0, 1, 20, 50, 300, 9].map(size => must_allocate(edit heap, size))
+  for index in [0, 2, 4, 7, 9] { free(edit heap, blocks[index]) }
+  heap
+}
+
+// Takes over a heap that passed validation, with whatever blocks it says are live.
+fn Checked.adopt(bytes: [u8]) -> Checked {
+  var checked = Checked { heap: Pages(bytes, 1, 0), start: blocks_start(bytes.size) }
+  for at in 0..bytes.size by granule {
+    if not is_live(bytes, at) { continue }
+    size = block_size(bytes, at)
+    checked.heap.writable(at + 8, size).fill(0xee)
+    checked.live.push(Live { at, size, filling: 0xee })
+  }
+
+  checked
+}
+
+test "a heap with any one bit flipped is refused, or else still works" {
+  set_time_limit(120s)
+  var bytes = fragmented_heap().bytes
+  for at in 0..bytes.size {
+    for bit in 0..8 {
+      bytes[at] ^= u8(1) << bit
+      use_if_valid(bytes)
+      bytes[at] ^= u8(1) << bit
+    }
+  }
+}
+
+fn use_if_valid(bytes: [u8]) {
+  validate(bytes) catch _ { return }
+  var checked = Checked.adopt(bytes)
+  for size in [20, 20, 20, 30, 200, 400] { checked.allocate(size, 1) }
+  checked.compare()
+  checked.free_everything()
+}
+
+test "a free list that loops, or that leaves out a gap, is refused" {
+  var heap = fragmented_heap()
+  first = links.follow(heap.bytes, first_gap_at(bin_of(32))) else panic("that bin has three gaps")
+  set_link(edit heap, first + next_gap, each(some(first), none))
+  expect validate(heap.bytes) fails :damaged
+}
+
+test "a heap that isn't whole pages is refused, even if it gives its own size" {
+  var bytes = copy empty_heap(2048).bytes[..each(8, 1040)]
+  bytes.store_le32(heap_size_at, u32(bytes.size))
+  expect validate(bytes) fails :damaged
 }

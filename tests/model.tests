@@ -25,6 +25,7 @@ type Step =
   | root(u8?)
   | snapshot
   | back(Distance)
+  | relocate(u8)
 
 fn World.pick(self, choice: u8?) -> Block? {
   if @objects.is_empty() { none } else { @objects.keys()[Int(try choice) % @objects.size] }
@@ -56,7 +57,23 @@ fn Pair.step(edit self, step: Step) {
       @next_frame += 1
     }
     :back(distance) => @roll_back(@next_frame - 1 - distance)
+    :relocate(start) => @relocate(start)
   }
+}
+
+// Copies the heap into the middle of other bytes, follows every link there, and carries on with
+// the copy.
+fn Pair.relocate(edit self, start: Size) {
+  buffer = concat([List.filled(start, u8(0xff)), @arena.bytes(), "more"])
+  for block, object in @world.objects {
+    for index, target in object.links {
+      found = rollback.follow_link(buffer, start + block.position + index * link_size)
+      expect found == target.map(other => start + other.position)
+    }
+  }
+
+  @arena = Arena.from_bytes(buffer[start..buffer.size - 4], @arena.history(), @next_frame)
+  @saved.clear()
 }
 
 fn Pair.link(edit self, block: Block, index: Int, target: Block?) {
@@ -136,7 +153,7 @@ fn random_steps(seed: u32, count: Size) -> List<Step> {
       4..=5 => :free(noise[0])
       6..=8 => :write(noise[0], noise.load_le16(1), noise.load_le16(3), noise[5])
       9..=10 => :link(noise[0], noise[2] < 128, target)
-      11 => :root(target)
+      11 => if noise[0] < 64 { :relocate(noise[2]) } else { :root(target) }
       12..=14 => :snapshot
       else => :back(rng.below(8) - 1)
     }
@@ -154,8 +171,15 @@ test "it still agrees after a long run" (history: History, seed: u32) {
 
 test "a mistaken guess that's rolled back leaves no trace in later frames" (seed: u32, other: u32) {
   start = random_steps(seed, 200) + [Step.snapshot]
-  guess = random_steps(other, 50).filter(step => step is not :snapshot | :back(_))
+  guess = random_steps(other, 50).filter(step => step is not :snapshot | :back(_) | :relocate(_))
   rest = random_steps(seed ^ 1, 100)
   corrected = run(4, start + guess + [Step.back(0)] + rest)
   expect corrected.arena.bytes() == run(4, start + rest).arena.bytes()
+}
+
+test "a copy goes on exactly as the original does" (seed: u32, start: u8) {
+  before = random_steps(seed, 200)
+  after = [Step.snapshot] + random_steps(seed ^ 1, 100)
+  moved = run(1, before + [Step.relocate(start)] + after)
+  expect moved.arena.bytes() == run(1, before + after).arena.bytes()
 }
