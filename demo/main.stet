@@ -1,0 +1,85 @@
+// Plays a match between two peers over a pretend network that's always late, and checks that both
+// end up with the same bytes as a match with no network at all.
+import random
+import rollback { Arena }
+import ./fight { Button }
+import ./netplay { Peer, max_delay }
+
+const match_frames = 900
+const frames_per_line = 30
+
+// What one player presses in each frame, and the frame in which the opponent hears of it.
+data Script { buttons: List<Button> = [], arrivals: List<Int> = [] }
+
+fn random_script(edit rng: random.Rng, frames: Size) -> Script {
+  habits: [Button; 8] = [:forward, :forward, :forward, :punch, :punch, :fireball, :back, :wait]
+  var script = Script {}, held = Button.wait
+  for frame in 0..frames {
+    if rng.below(10) == 0 { held = habits[rng.below(habits.size)] }
+    script.buttons.push(held)
+    script.arrivals.push(frame + 1 + rng.below(max_delay))
+  }
+
+  script
+}
+
+// Calls `watch` with the left player's view after each frame.
+fn play_online<E>(scripts: [Script; 2], watch: fn(Int, Arena) fails E) -> [Peer; 2] {
+  frames = scripts[0].buttons.size
+  var peers = [Peer(:left), Peer(:right)], delivered = [0, 0]
+  for now in 0..frames + max_delay {
+    for side in 0..2 {
+      opponent = scripts[1 - side]
+      while delivered[side] < frames and opponent.arrivals[delivered[side]] <= now {
+        peers[side].receive(opponent.buttons[delivered[side]])
+        delivered[side] += 1
+      }
+
+      if now < frames {
+        peers[side].tick(scripts[side].buttons[now])
+      } else {
+        peers[side].catch_up()
+      }
+    }
+
+    if now < frames { watch(now, peers[0].arena) }
+  }
+
+  peers
+}
+
+// This never rolls back, and moves the heap to a new arena halfway through.
+fn play_offline(scripts: [Script; 2]) -> Arena {
+  frames = scripts[0].buttons.size
+  var arena = Peer(:left).arena
+  for frame in 0..frames {
+    if frame == frames / 2 { arena = Arena.from_bytes(arena.bytes(), 1) }
+    fight.advance(edit arena, [scripts[0].buttons[frame], scripts[1].buttons[frame]])
+  }
+
+  arena
+}
+
+fn main() -> u8 {
+  var rng = random.new(1)
+  scripts = [random_script(edit rng, match_frames), random_script(edit rng, match_frames)]
+  peers = play_online(scripts, (frame, arena) => {
+    if frame % frames_per_line == 0 { Console.print("{frame.zero_pad(3)}  {fight.draw(arena)}") }
+  })
+
+  for side, peer in peers {
+    name = ["A", "B"][side]
+    Console.print(
+      "{name} rolled back {peer.rollbacks} times, and replayed {peer.replayed_frames} frames."
+    )
+  }
+
+  offline = play_offline(scripts)
+  if peers.any(peer => peer.arena.bytes() != offline.bytes()) {
+    Log.line("the heaps differ")
+    return 1
+  }
+
+  Console.print("Both heaps match an offline game, byte for byte.")
+  0
+}
