@@ -1,0 +1,28 @@
+// Runs a 2 GiB heap, the largest that a link can span, through links, a rollback and a copy.
+import rollback { Arena, link_size }
+
+fn confirm(holds: Bool, what: Str) {
+  if not holds { panic("it isn't so that {what}") }
+}
+
+fn main() {
+  var arena = Arena(1 << 31, 2)
+  room = arena.free_bytes()
+  first = arena.allocate(link_size)
+  middle = arena.allocate(room - 2 * 16 - 8)
+  last = arena.allocate(8)
+  confirm(arena.free_bytes() == 0 and last.position + 8 == 1 << 31, "the heap is full to its end")
+
+  arena.set_root(last)
+  arena.set_link(last, 4, first)
+  arena.set_link(first, 0, last)
+  frame = arena.snapshot()
+  for block in [first, last, middle] { arena.free(block) }
+  confirm(arena.free_bytes() == room, "all the space is free again")
+  arena.roll_back(frame)
+
+  moved = Arena.from_bytes(arena.bytes(), 1)
+  confirm(moved.root() == last and moved.is_live(middle), "the blocks are back")
+  confirm(moved.get_link(last, 4) == first, "a link leads from the end to the start")
+  confirm(moved.get_link(first, 0) == last, "a link leads from the start to the end")
+}
