@@ -92,7 +92,11 @@ pub inline fn is_live(bytes: [u8], at: Int) -> Bool {
 // The size that a live block was allocated with.
 pub fn block_size(bytes: [u8], at: Int) -> Size { word(bytes, at) }
 
-pub fn free_bytes(bytes: [u8]) -> Size { word(bytes, free_bytes_at) }
+pub fn free_bytes(bytes: [u8]) -> Size {
+  require bytes.size >= page_size
+
+  word(bytes, free_bytes_at)
+}
 
 pub inline fn set_link(edit pages: Pages, at: Int, target: Int?) {
   pages.store32(at, links.encode(at, target))
