@@ -4,8 +4,6 @@
 // that snapshot. So a snapshot holds just what's needed to undo the frame that followed it. No
 // other module can write to the bytes, so no write can go unrecorded.
 
-import hint
-
 pub const page_size = 1024
 
 // How many snapshots are kept.
@@ -77,8 +75,6 @@ pub inline fn Pages.store32(edit self, at: Int, value: u32) {
 }
 
 fn Pages.save_pages(edit self, first: Size, last: Size) {
-  hint.no_inline()
-
   for page in first..=last {
     if @is_dirty[page] { continue }
     @is_dirty[page] = true
