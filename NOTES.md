@@ -17,3 +17,14 @@
    machine all agree.
 6. Freed space is never lost: an allocation is refused only when no gap is large enough.
 7. A snapshot costs only the pages that were written, however large the heap is.
+
+## Other rules
+- A new arena has no snapshot, and its first is frame 0.
+- A rollback keeps the frame that it restores, but doesn't bring back frames that were forgotten.
+- A heap's size is rounded up to whole pages, and never grows. Bookkeeping takes 864 bytes and 1/128
+  of the heap, and each block takes its size plus 8 bytes, rounded up to 16.
+- A block may have a size of 0.
+- Freeing a block doesn't erase it, so `bytes()` may still hold its old contents.
+- A page counts as changed once it's written, even with the value that it already had.
+- The ring's slots are made up front, so a very large `history` costs memory even while it's unused.
+  Memory for saved pages grows to the most that the ring has held at once, and is then reused.
