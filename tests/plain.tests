@@ -1,0 +1,175 @@
+// The plain version of the arena. It has the first version's allocator, copies the whole heap at
+// every snapshot, and checks each access from scratch. It shares no code with the package.
+//
+// Two players may run different versions of the package, so a faster one has to put every byte
+// where this does. Don't tune it.
+import rollback { AccessError, RollbackError }
+
+const free_bytes_at = 12
+const bin_bits_at = 16
+const first_gaps_at = 48
+const live_bits_at = 864
+
+data Frame { number: Int, bytes: List<u8>, pages_written_since: Set<Int> = Set() }
+
+// A block is known by where its contents start, which is 8 bytes after its header.
+pub type Plain {
+  pub readonly bytes: List<u8>,
+  history: Int,
+  kept: List<Frame> = [],
+  next_frame: Int = 0,
+}
+
+pub fn Plain.new(size: Size, history: Int) -> Plain {
+  var plain = Plain { bytes: List.filled(size, u8(0)), history }
+  start = (live_bits_at + size / 128).round_up(16)
+  plain.write(0, "RBK1")
+  plain.set_word(4, size)
+  plain.set_word(free_bytes_at, size - start)
+  plain.add_gap(start, size - start)
+  plain
+}
+
+pub fn Plain.snapshot(edit self) -> Int {
+  @kept.push(Frame { number: @next_frame, bytes: @bytes })
+  if @kept.size > @history { @kept.remove(0) }
+  @next_frame += 1
+  @next_frame - 1
+}
+
+pub fn Plain.roll_back(edit self, frame: Int) {
+  if frame >= @next_frame { fail RollbackError.not_saved }
+  index = @kept.find_where(kept => kept.number == frame) else fail RollbackError.too_old
+  @kept.truncate(index + 1)
+  @kept[index].pages_written_since = Set()
+  @bytes = @kept[index].bytes
+  @next_frame = frame + 1
+}
+
+pub fn Plain.forget_snapshots(edit self) { @kept.clear() }
+
+pub fn Plain.saved_pages(self) -> Int { @kept.sum(kept => kept.pages_written_since.size) }
+
+pub fn Plain.write(edit self, at: Int, data: [u8]) {
+  for index, byte in data {
+    @bytes[at + index] = byte
+    if edit @kept.last() is some(newest) { newest.pages_written_since.add((at + index) / 1024) }
+  }
+}
+
+// Returns a field's position in the heap.
+pub fn Plain.locate(self, block: Int, offset: Int, size: Size) -> Int {
+  if not @is_live(block) { fail AccessError.not_live }
+  if offset < 0 or offset > @word(block - 8) - size { fail AccessError.out_of_bounds }
+  block + offset
+}
+
+pub fn Plain.is_live(self, block: Int) -> Bool {
+  header = block - 8
+  0 <= header < @bytes.size and header % 16 == 0 and @has_bit(live_bits_at, header / 16)
+}
+
+pub fn Plain.get_link(self, block: Int, offset: Int) -> Int? {
+  target = (try @follow(@locate(block, offset, 4))) + 8
+  if not @is_live(target) { fail AccessError.broken_link }
+  target
+}
+
+pub fn Plain.set_link(edit self, block: Int, offset: Int, target: Int?) {
+  at = @locate(block, offset, 4)
+  if target is some(other) and not @is_live(other) { fail AccessError.not_live }
+  @link(at, target.map(other => other - 8))
+}
+
+pub fn Plain.allocate(edit self, size: Size) -> Int? {
+  span = (size + 8).round_up(16)
+  at = try @find_gap(span)
+  left_over = @remove_gap(at) - span
+  if left_over > 0 { @add_gap(at + span, left_over) } else { @set_gap_before(at + span, 0) }
+  @write(at, List.filled(8 + size, u8(0)))
+  @set_word(at, size)
+  @flip_bit(live_bits_at, at / 16)
+  @set_word(free_bytes_at, @word(free_bytes_at) - span)
+  at + 8
+}
+
+pub fn Plain.free(edit self, block: Int) {
+  if not @is_live(block) { fail AccessError.not_live }
+  at = block - 8
+  span = (@word(at) + 8).round_up(16)
+  start = at - @word(at + 4)
+  if start < at { _ = @remove_gap(start) }
+
+  var end = at + span
+  if end < @bytes.size and not @is_live(end + 8) { end += @remove_gap(end) }
+  @flip_bit(live_bits_at, at / 16)
+  @add_gap(start, end - start)
+  @set_word(free_bytes_at, @word(free_bytes_at) + span)
+}
+
+fn bin_of(span: Int) -> Int {
+  var granules = span / 16, bin = 0
+  while granules >= 16 { (granules, bin) = (granules / 2, bin + 8) }
+  bin + granules
+}
+
+fn first_gap_at(bin: Int) -> Int { first_gaps_at + 4 * bin }
+
+fn Plain.find_gap(self, span: Int) -> Int? {
+  var candidate = @follow(first_gap_at(bin_of(span)))
+  if candidate is some(gap) and @word(gap) >= span { return gap }
+  for bin in bin_of(span) + 1..=200 {
+    if @follow(first_gap_at(bin)) is some(gap) { return gap }
+  }
+
+  while candidate is some(gap) and @word(gap) < span { candidate = @follow(gap + 8) }
+  candidate
+}
+
+fn Plain.add_gap(edit self, at: Int, span: Int) {
+  bin = bin_of(span)
+  next = @follow(first_gap_at(bin))
+  @set_word(at, span)
+  @link(at + 8, next)
+  @link(at + 12, none)
+  @link(first_gap_at(bin), at)
+  if next is some(gap) { @link(gap + 12, at) } else { @flip_bit(bin_bits_at, bin) }
+  @set_gap_before(at + span, span)
+}
+
+fn Plain.remove_gap(edit self, at: Int) -> Int {
+  (span, next, previous) = (@word(at), @follow(at + 8), @follow(at + 12))
+  if next is some(gap) { @link(gap + 12, previous) }
+  if previous is some(gap) {
+    @link(gap + 8, next)
+  } else {
+    @link(first_gap_at(bin_of(span)), next)
+    if next is none { @flip_bit(bin_bits_at, bin_of(span)) }
+  }
+
+  span
+}
+
+fn Plain.set_gap_before(edit self, at: Int, span: Int) {
+  if at < @bytes.size { @set_word(at + 4, span) }
+}
+
+fn Plain.word(self, at: Int) -> Int { @bytes.load_le32(at) }
+
+fn Plain.set_word(edit self, at: Int, value: Int) { @write(at, u32.wrap(value).le_bytes()) }
+
+fn Plain.follow(self, at: Int) -> Int? {
+  distance = i32.wrap(@word(at))
+  if distance == 0 { none } else { at + distance }
+}
+
+fn Plain.link(edit self, at: Int, target: Int?) { @set_word(at, (target else at) - at) }
+
+fn Plain.has_bit(self, bits_at: Int, index: Int) -> Bool {
+  (@bytes[bits_at + index / 8] >> (index % 8)) % 2 == 1
+}
+
+fn Plain.flip_bit(edit self, bits_at: Int, index: Int) {
+  at = bits_at + index / 8
+  @write(at, [@bytes[at] ^ (u8(1) << (index % 8))])
+}
