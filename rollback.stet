@@ -108,7 +108,7 @@ pub fn Arena.oldest_frame(self) -> Int { @pages.oldest_frame }
 
 pub fn Arena.next_frame(self) -> Int { @pages.next_frame }
 
-pub fn Arena.history(self) -> Int { @pages.history() }
+pub fn Arena.history(self) -> Int { @pages.history }
 
 // The number of pages that the snapshots hold between them.
 pub fn Arena.saved_pages(self) -> Int { @pages.saved_pages() }
