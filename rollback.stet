@@ -7,11 +7,13 @@
 
 pub module
 
+import hint
 import ./core/allocator { header_size }
+import ./core/bins { granule }
 import ./core/links
-import ./core/pages { Pages }
+import ./core/pages { FieldSize, Pages }
 
-// Changes are tracked and saved in pages of this many bytes.
+// Changes are tracked in pages of this many bytes.
 pub const page_size = pages.page_size
 
 // A link takes this many bytes of its block.
@@ -49,12 +51,13 @@ AccessError is Shown {
 // until the block is freed or its allocation is rolled back. After that it's refused, until another
 // block is allocated at the same place.
 pub type Block { pub readonly position: Size }
+  where position < links.max_heap_size and position % granule == header_size
 
 pub Block is Equal
 
 fn Block.header(self) -> Int { @position - header_size }
 
-fn block_with_header(at: Int) -> Block { Block { position: at + header_size } }
+inline fn block_with_header(at: Int) -> Block { Block { position: at + header_size } }
 
 pub type Arena { pages: Pages }
 
@@ -74,8 +77,7 @@ pub fn Arena.from_bytes(bytes: [u8], history: History, next_frame: Size = 0) -> 
     result.oldest_frame() == next_frame and result.next_frame() == next_frame
   }
 
-  allocator.validate(bytes)
-  Arena { pages: Pages(bytes, history, next_frame) }
+  Arena { pages: Pages(allocator.checked_copy(bytes), history, next_frame) }
 }
 
 // The whole heap: blocks, free space and bookkeeping. Hash it to check that two players agree.
@@ -110,7 +112,7 @@ pub fn Arena.next_frame(self) -> Int { @pages.next_frame }
 
 pub fn Arena.history(self) -> Int { @pages.history }
 
-// The number of pages that the snapshots hold between them.
+// The number of pages that the snapshots hold, in whole or in part, between them.
 pub fn Arena.saved_pages(self) -> Int { @pages.saved_pages() }
 
 // Blocks
@@ -128,6 +130,7 @@ pub fn Arena.free(edit self, block: Block) fails AccessError {
   claim if fails { identical(self, old self) }
 
   if not @is_live(block) { fail :not_live }
+  @pages.close_window()
   allocator.free(edit @pages, block.header())
 }
 
@@ -148,54 +151,95 @@ pub fn Arena.free_bytes(self) -> Size { allocator.free_bytes(@pages.bytes) }
 // little-endian on every machine.
 
 pub inline fn Arena.get_u8(self, block: Block, offset: Int) -> u8 fails AccessError {
-  @get_bytes(block, offset, 1)[0]
+  @read_number(block, offset, 1, field => field[0])
 }
 
 pub inline fn Arena.set_u8(edit self, block: Block, offset: Int, value: u8) fails AccessError {
-  @edit_bytes(block, offset, 1)[0] = value
+  @write_number(block, offset, 1, (edit field) => { field[0] = value })
 }
 
 pub inline fn Arena.get_i32(self, block: Block, offset: Int) -> i32 fails AccessError {
-  i32.wrap(@get_bytes(block, offset, 4).load_le32(0))
+  @read_number(block, offset, 4, field => i32.wrap(field.load_le32(0)))
 }
 
 pub inline fn Arena.set_i32(edit self, block: Block, offset: Int, value: i32) fails AccessError {
-  @edit_bytes(block, offset, 4).store_le32(0, u32.wrap(value))
+  @write_number(block, offset, 4, (edit field) => field.store_le32(0, u32.wrap(value)))
 }
 
 pub inline fn Arena.get_u64(self, block: Block, offset: Int) -> u64 fails AccessError {
-  @get_bytes(block, offset, 8).load_le64(0)
+  @read_number(block, offset, 8, field => field.load_le64(0))
 }
 
 pub inline fn Arena.set_u64(edit self, block: Block, offset: Int, value: u64) fails AccessError {
-  @edit_bytes(block, offset, 8).store_le64(0, value)
+  @write_number(block, offset, 8, (edit field) => field.store_le64(0, value))
 }
 
 // Lends part of a block for reading.
 pub inline fn Arena.get_bytes(self, block: Block, offset: Int, size: Size) -> [u8]
     fails AccessError {
-  at = @locate(block, offset, size)
+  at = @locate(block, offset, size).at
   @pages.bytes[at..at + size]
 }
 
 // Lends part of a block for changing in place. All of its pages count as written.
 pub inline fn Arena.edit_bytes(edit self, block: Block, offset: Int, size: Size) -> edit [u8]
     fails AccessError {
-  at = @locate(block, offset, size)
+  at = @locate(block, offset, size).at
   @pages.writable(at, size)
 }
 
-// Returns a field's position in the heap. Every read and write of a block goes through here, which
-// keeps a game's mistakes away from other blocks and from the bookkeeping.
-inline fn Arena.locate(self, block: Block, offset: Int, size: Size) -> Int fails AccessError {
+// A game mostly writes several fields of one block in a row, so the pages keep a window on the last
+// block that was written, and a number in it isn't checked again. The load or store is passed in
+// so that each path gets a copy, which lets a read and a write of one field share a single test.
+inline fn Arena.read_number<T: Plain>(
+  self,
+  block: Block,
+  offset: Int,
+  size: FieldSize,
+  load: fn([u8]) -> T,
+) -> T fails AccessError {
+  if @pages.find_in_window(block.position, offset, size) is some(at) {
+    return load(@pages.bytes[at..at + size])
+  }
+
+  load(@get_bytes(block, offset, size))
+}
+
+inline fn Arena.write_number(
+  edit self,
+  block: Block,
+  offset: Int,
+  size: FieldSize,
+  store: fn(edit [u8]),
+) fails AccessError {
+  if @pages.write_in_window(block.position, offset, size, store) { return }
+
+  hint.cold_path()
+  place = @locate(block, offset, size)
+  store(edit @pages.writable_field(block.position, place.block_end, place.at, size))
+}
+
+data Place { at: Int, block_end: Int }
+
+// Returns a field's position in the heap. Every read and write of a block goes through here, or
+// through a window that was opened from here, which keeps a game's mistakes away from other blocks
+// and from the bookkeeping.
+inline fn Arena.locate(self, block: Block, offset: Int, size: Size) -> Place fails AccessError {
   spec room = allocator.block_size(@pages.bytes, block.header())
 
-  claim succeeds == (@is_live(block) and 0 <= offset and offset + size <= room)
-  claim if succeeds { result == block.position + offset }
+  tested claim succeeds == (@is_live(block) and 0 <= offset and offset + size <= room)
+  tested claim if succeeds {
+    result.at == block.position + offset and result.block_end == block.position + room
+  }
 
-  room_in_block = @size_of(block)
-  if not 0 <= offset <= room_in_block - size { fail :out_of_bounds }
-  block.position + offset
+  room_in_block = allocator.size_if_live(@pages.bytes, block.header())
+  if offset < 0 or offset > room_in_block - size {
+    fail if room_in_block < 0 { :not_live } else { :out_of_bounds }
+  }
+
+  block_end = block.position + room_in_block
+  if block_end > @pages.bytes.size { panic("a live block is inside the heap") }
+  Place { at: block.position + offset, block_end }
 }
 
 // Links. A link is stored as its distance from its target, so copying one's bytes to another field
@@ -204,14 +248,14 @@ inline fn Arena.locate(self, block: Block, offset: Int, size: Size) -> Int fails
 pub inline fn Arena.get_link(self, block: Block, offset: Int) -> Block? fails AccessError {
   claim if succeeds and result is some(target) { @is_live(target) }
 
-  @link_at(@locate(block, offset, link_size))
+  @link_at(@locate(block, offset, link_size).at)
 }
 
 pub inline fn Arena.set_link(edit self, block: Block, offset: Int, target: Block?)
     fails AccessError {
   claim if fails { identical(self, old self) }
 
-  @set_link_at(@locate(block, offset, link_size), target)
+  @set_link_at(@locate(block, offset, link_size).at, target)
 }
 
 // The root is the link that a game finds the rest of its state from, after a rollback or a copy.
@@ -232,6 +276,7 @@ pub fn follow_link(buffer: [u8], at: Int) -> Int? {
 
 inline fn Arena.link_at(self, at: Int) -> Block? fails AccessError {
   header = try links.follow(@pages.bytes, at)
+  @pages.bytes.prefetch(header)  // Whoever follows a link is about to use its target.
   if not allocator.is_live(@pages.bytes, header) { fail :broken_link }
   block_with_header(header)
 }

@@ -40,6 +40,51 @@ test "a freed block is refused, even when another block's contents imitate its h
   expect arena.set_u8(stale, 0, 1) fails :not_live
 }
 
+// Writes a block often enough that its fields are no longer checked one by one.
+fn open_window(edit arena: Arena, block: Block) {
+  for _ in 0..5 { arena.set_i32(block, 0, 1) }
+  expect arena.pages.find_in_window(block.position, 0, 4) == block.position
+}
+
+test "a block that was just written is refused once it's freed or rolled back" {
+  var arena = Arena(4096, 2)
+  frame = arena.snapshot()
+  block = arena.allocate(16)
+  open_window(edit arena, block)
+  if each(false, true) { arena.free(block) } else { arena.roll_back(frame) }
+  expect arena.get_i32(block, 0) fails :not_live
+  expect arena.set_i32(block, 0, 2) fails :not_live
+}
+
+test "a block that was just written is saved again after a snapshot or a rollback" {
+  var arena = Arena(4096, 2)
+  block = arena.allocate(16)
+  open_window(edit arena, block)
+  frame = arena.snapshot()
+  for _ in 0..2 {
+    for _ in 0..5 { arena.set_i32(block, 0, 2) }
+    arena.roll_back(frame)
+    expect arena.get_i32(block, 0) == 1
+  }
+}
+
+test "a block that was just written can't be overrun, or reached from another block" {
+  var arena = Arena(4096, 1)
+  before = arena.allocate(16)
+  block = arena.allocate(each(8, 16))
+  after = arena.allocate(16)
+  open_window(edit arena, block)
+  size = arena.size_of(block)
+  expect arena.set_u8(block, each(-1, size), 1) fails :out_of_bounds
+  expect arena.set_i32(block, size - 3, 1) fails :out_of_bounds
+  expect arena.set_u64(block, size - 7, 1) fails :out_of_bounds
+  for other in [before, after] {
+    distance = block.position - other.position
+    expect arena.set_i32(other, distance, 1) fails :out_of_bounds
+    expect arena.set_i32(other, distance << 32, 1) fails :out_of_bounds
+  }
+}
+
 test "a block from a larger arena is refused" {
   var large = Arena(1 << 20, 1)
   expect Arena(4096, 1).get_u8(large.allocate(1), 0) fails :not_live

@@ -15,8 +15,8 @@
 part validation
 
 import ./bins { Bin, Span, bin_count, bin_of, granule }
-import ./links { max_heap_size }
-import ./pages { Pages, page_size }
+import ./links { Position, max_heap_size }
+import ./pages { Pages, page_size, piece_size }
 
 const signature: u32 = 0x314b_4252  // "RBK1"
 const heap_size_at = 4
@@ -33,25 +33,30 @@ pub const header_size = 8
 const next_gap = 8
 const previous_gap = 12
 
+// How many cache lines of a freed block are fetched, for the allocation that will reuse it.
+const lines_fetched = 8
+const cache_line = 64
+
 // Lays out an empty heap in bytes that are all 0.
 pub fn format(edit pages: Pages) {
-  require pages.bytes.size <= max_heap_size
-
   size = pages.bytes.size
   start = blocks_start(size)
-  pages.store32(0, signature)
-  pages.store32(heap_size_at, u32(size))
-  pages.store32(free_bytes_at, u32(size - start))
+  set_top_word(edit pages, 0, signature)
+  set_top_word(edit pages, heap_size_at, u32(size))
+  set_top_word(edit pages, free_bytes_at, u32(size - start))
   add_gap(edit pages, start, size - start)
 }
 
 // Returns the position of a new block whose contents are `size` zeros, or none if no gap fits it.
 pub fn allocate(edit pages: Pages, size: Size) -> Int? {
-  claim if result is none { identical(pages, old pages) }
+  tested claim if result is none { identical(pages, old pages) }
 
   span = span_for(size)
-  if span > free_bytes(pages.bytes) { return none }
-  at = try find_gap(pages.bytes, span)
+  room = free_bytes(pages.bytes)
+  if span > room { return none }
+  at: Position = try find_gap(pages.bytes, span)
+  pages.bytes.prefetch(at + span)
+  set_top_word(edit pages, free_bytes_at, u32(room - span))
   left_over = remove_gap(edit pages, at) - span
   if left_over > 0 {
     add_gap(edit pages, at + span, left_over)
@@ -63,34 +68,45 @@ pub fn allocate(edit pages: Pages, size: Size) -> Int? {
   block.fill(0)
   block.store_le32(0, u32(size))
   flip_live_bit(edit pages, at)
-  pages.store32(free_bytes_at, u32(free_bytes(pages.bytes) - span))
   at
 }
 
 // Turns a live block into a gap, merged with any gap on either side.
-pub fn free(edit pages: Pages, at: Int) {
+pub fn free(edit pages: Pages, at: Position) {
   require is_live(pages.bytes, at)
 
   span = span_for(block_size(pages.bytes, at))
   start = at - word(pages.bytes, at + gap_before)
-  if start < at { _ = remove_gap(edit pages, start) }
-
   var end = at + span
-  if end < pages.bytes.size and not is_live(pages.bytes, end) { end += remove_gap(edit pages, end) }
+  pages.bytes.prefetch(end)
+  for line in 1..=lines_fetched { pages.bytes.prefetch(min(at + line * cache_line, end)) }
 
+  set_top_word(edit pages, free_bytes_at, u32(free_bytes(pages.bytes) + span))
   flip_live_bit(edit pages, at)
+  if start < at { _ = remove_gap(edit pages, start) }
+  if end < pages.bytes.size and not is_live(pages.bytes, end) { end += remove_gap(edit pages, end) }
   add_gap(edit pages, start, end - start)
-  pages.store32(free_bytes_at, u32(free_bytes(pages.bytes) + span))
 }
 
 // Whether a live block starts at `at`. This doesn't look at the header, which the contents of
 // another block could imitate.
 pub inline fn is_live(bytes: [u8], at: Int) -> Bool {
-  0 <= at < bytes.size and at % granule == 0 and (bytes[live_byte(at)] & live_mask(at)) != 0
+  require bytes.size >= page_size
+
+  0 <= at < bytes.size and at % granule == 0 and live_bit(bytes, at) == 1
 }
 
 // The size that a live block was allocated with.
-pub fn block_size(bytes: [u8], at: Int) -> Size { word(bytes, at) }
+pub inline fn block_size(bytes: [u8], at: Int) -> Size { word(bytes, at) }
+
+// The same, or -1 if no live block starts at `at`, so that one comparison can refuse a field for
+// either reason.
+pub inline fn size_if_live(bytes: [u8], at: Position) -> Int {
+  require bytes.size >= page_size, at % granule == 0
+
+  if at >= bytes.size or live_bit(bytes, at) == 0 { return -1 }
+  block_size(bytes, at)
+}
 
 pub fn free_bytes(bytes: [u8]) -> Size {
   require bytes.size >= page_size
@@ -102,7 +118,7 @@ pub inline fn set_link(edit pages: Pages, at: Int, target: Int?) {
   pages.store32(at, links.encode(at, target))
 }
 
-fn find_gap(bytes: [u8], span: Span) -> Int? {
+inline fn find_gap(bytes: [u8], span: Span) -> Int? {
   // A block of the same size that was just freed is first in this bin, and its page is likely to be
   // dirty already.
   bin = bin_of(span)
@@ -122,7 +138,7 @@ fn find_gap(bytes: [u8], span: Span) -> Int? {
 }
 
 // Returns the lowest bin above this one that has a gap.
-fn next_bin_in_use(bytes: [u8], bin: Bin) -> Bin? {
+inline fn next_bin_in_use(bytes: [u8], bin: Bin) -> Bin? {
   var mask = ~u64(1) <<% (bin % 64)
   for index in bin / 64..bin_words {
     bits = bytes.load_le64(bin_bits_at + 8 * index) & mask
@@ -133,60 +149,86 @@ fn next_bin_in_use(bytes: [u8], bin: Bin) -> Bin? {
   none
 }
 
-fn add_gap(edit pages: Pages, at: Int, span: Span) {
+inline fn add_gap(edit pages: Pages, at: Position, span: Span) {
   bin = bin_of(span)
   next = links.follow(pages.bytes, first_gap_at(bin))
-  pages.store32(at, u32(span))
-  set_link(edit pages, at + next_gap, next)
-  set_link(edit pages, at + previous_gap, none)
-  set_link(edit pages, first_gap_at(bin), at)
+  edit header = pages.writable_piece(at)
+  header.store_le32(0, u32(span))
+  header.store_le32(previous_gap, 0)
   if next is some(gap) {
-    set_link(edit pages, gap + previous_gap, at)
+    header.store_le32(next_gap, links.encode(at + next_gap, gap))
+    set_gap_link(edit pages, gap, previous_gap, at)
   } else {
+    header.store_le32(next_gap, 0)
     flip_bin_bit(edit pages, bin)
   }
 
+  set_first_gap(edit pages, bin, at)
   set_gap_before(edit pages, at + span, span)
 }
 
 // Takes a gap out of its bin, and returns its span.
-fn remove_gap(edit pages: Pages, at: Int) -> Span {
+inline fn remove_gap(edit pages: Pages, at: Position) -> Span {
+  require at + granule <= pages.bytes.size
+
   span: Span = word(pages.bytes, at)
   next = links.follow(pages.bytes, at + next_gap)
   previous = links.follow(pages.bytes, at + previous_gap)
-  if next is some(gap) { set_link(edit pages, gap + previous_gap, previous) }
+  if next is some(gap) { set_gap_link(edit pages, gap, previous_gap, previous) }
   if previous is some(gap) {
-    set_link(edit pages, gap + next_gap, next)
+    set_gap_link(edit pages, gap, next_gap, next)
   } else {
     bin = bin_of(span)
-    set_link(edit pages, first_gap_at(bin), next)
+    set_first_gap(edit pages, bin, next)
     if next is none { flip_bin_bit(edit pages, bin) }
   }
 
   span
 }
 
+inline fn set_gap_link(edit pages: Pages, gap: Int, field: Int, target: Int?) {
+  pages.writable_piece(gap).store_le32(field, links.encode(gap + field, target))
+}
+
+inline fn set_first_gap(edit pages: Pages, bin: Bin, gap: Int?) {
+  set_top_word(edit pages, first_gap_at(bin), links.encode(first_gap_at(bin), gap))
+}
+
 // Tells the block at `at`, unless the heap ends there, how long the gap before it is.
-fn set_gap_before(edit pages: Pages, at: Int, span: Int) {
-  if at < pages.bytes.size { pages.store32(at + gap_before, u32(span)) }
+inline fn set_gap_before(edit pages: Pages, at: Int, span: Int) {
+  if at < pages.bytes.size { pages.writable_piece(at).store_le32(gap_before, u32(span)) }
 }
 
-fn flip_live_bit(edit pages: Pages, at: Int) {
-  pages.writable(live_byte(at), 1)[0] ^= live_mask(at)
+// Sets one of the words that come before the live bits.
+inline fn set_top_word(edit pages: Pages, at: Int, value: u32) {
+  pages.writable_first_page().store_le32(at, value)
 }
 
-fn flip_bin_bit(edit pages: Pages, bin: Bin) {
-  pages.writable(bin_bits_at + bin / 8, 1)[0] ^= u8(1) << (bin % 8)
+inline fn flip_live_bit(edit pages: Pages, at: Position) {
+  within = live_word(at) % piece_size
+  edit bits = pages.writable_piece(live_word(at) - within)
+  bits.store_le32(within, bits.load_le32(within) ^ (u32(1) << (at / granule % 32)))
 }
+
+inline fn flip_bin_bit(edit pages: Pages, bin: Bin) {
+  at = bin_bits_at + bin / 32 * 4
+  set_top_word(edit pages, at, pages.bytes.load_le32(at) ^ (u32(1) << (bin % 32)))
+}
+
+inline fn live_bit(bytes: [u8], at: Size) -> u32 {
+  require at < bytes.size, bytes.size >= page_size
+
+  (bytes.load_le32(live_word(at)) >> (at / granule % 32)) % 2
+}
+
+inline fn live_word(at: Size) -> Int { live_bits_at + at / (granule * 32) * 4 }
 
 fn live_byte(at: Size) -> Int { live_bits_at + at / granule / 8 }
-
-fn live_mask(at: Size) -> u8 { u8(1) << (at / granule % 8) }
 
 fn first_gap_at(bin: Bin) -> Int { first_gaps_at + links.link_size * bin }
 
 fn blocks_start(heap_size: Size) -> Int { live_byte(heap_size).round_up(granule) }
 
-fn span_for(size: Size) -> Int { (header_size + size).round_up(granule) }
+fn span_for(size: Size) -> Int { (header_size + size + granule - 1) / granule * granule }
 
-fn word(bytes: [u8], at: Int) -> Size { bytes.load_le32(at) }
+inline fn word(bytes: [u8], at: Int) -> Size { bytes.load_le32(at) }

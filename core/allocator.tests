@@ -82,7 +82,7 @@ fn Checked.free(edit self, pick: Int) {
 }
 
 fn Checked.compare(self) {
-  expect validate(@heap.bytes) succeeds
+  expect checked_copy(@heap.bytes) succeeds
   expect free_bytes(@heap.bytes) == @gaps().sum(((from, to)) => to - from)
   for block in @live {
     expect is_live(@heap.bytes, block.at) and block_size(@heap.bytes, block.at) == block.size
@@ -160,7 +160,7 @@ test "a heap with any one bit flipped is refused, or else still works" {
 }
 
 fn use_if_valid(bytes: [u8]) {
-  validate(bytes) catch _ { return }
+  _ = checked_copy(bytes) catch _ { return }
   var checked = Checked.adopt(bytes)
   for size in [20, 20, 20, 30, 200, 400] { checked.allocate(size, 1) }
   checked.compare()
@@ -171,11 +171,25 @@ test "a free list that loops, or that leaves out a gap, is refused" {
   var heap = fragmented_heap()
   first = links.follow(heap.bytes, first_gap_at(bin_of(32))) else panic("that bin has three gaps")
   set_link(edit heap, first + next_gap, each(some(first), none))
-  expect validate(heap.bytes) fails :damaged
+  expect checked_copy(heap.bytes) fails :damaged
+}
+
+test "a free list that leads to a block's imitation of a gap is refused" {
+  var heap = empty_heap(2048)
+  (cover, real) = (must_allocate(edit heap, 88), must_allocate(edit heap, 24))
+  _ = must_allocate(edit heap, 0)
+  free(edit heap, real)
+
+  // The imitation takes the real gap's place in its bin, and is followed by a header that agrees.
+  fake = cover + 16
+  heap.store32(fake, 32)
+  heap.store32(fake + 32 + gap_before, 32)
+  set_link(edit heap, first_gap_at(bin_of(32)), fake)
+  expect checked_copy(heap.bytes) fails :damaged
 }
 
 test "a heap that isn't whole pages is refused, even if it gives its own size" {
   var bytes = copy empty_heap(2048).bytes[..each(8, 1040)]
   bytes.store_le32(heap_size_at, u32(bytes.size))
-  expect validate(bytes) fails :damaged
+  expect checked_copy(bytes) fails :damaged
 }

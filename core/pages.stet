@@ -1,21 +1,23 @@
 // A fixed run of bytes that can be rewound to any of its last few snapshots.
 //
-// The first write to a page after a snapshot marks the page dirty, and copies the old contents to
-// that snapshot. So a snapshot holds just what's needed to undo the frame that followed it. No
-// other module can write to the bytes, so no write can go unrecorded.
+// A write to a page after a snapshot marks the page dirty, and copies the old contents to that
+// snapshot. So a snapshot holds just what's needed to undo the frame that followed it. No other
+// module can write to the bytes, so no write can go unrecorded.
 //
-// Most dirty pages have only a few bytes written, so a page is saved a line at a time until it
-// turns out to be busy.
+// Most dirty pages have only a few bytes written, so a write saves just the pieces that it covers.
+// Each also adds to its page's wear, and a page that's worn out is saved whole, once for the frame.
 import hint
 import ./copies { Copies }
+import ./links { Position, max_heap_size }
 
 pub const page_size = 1024
-const line_size = 64
+pub const piece_size = 16
 
-// A set of a page's lines, with a bit for each.
-type Lines = u16
-
-const all_lines = Lines.max_value()
+// A clean page has no wear. A piece adds 1, so a page is saved whole before its pieces take more
+// room than that would. Fields tend to be written in runs, so one of those adds more.
+const max_wear = 48
+const field_wear = 20
+const saved_whole = u8.max_value()
 
 // How many snapshots are kept.
 pub type History = Int where it >= 1
@@ -32,22 +34,45 @@ RollbackError is Shown {
 }
 
 // How far each count had got when a snapshot was taken. What came after undoes the later frames.
-data Mark { lines: Int, whole_pages: Int, dirtied: Int }
+data Mark { pieces: Int, whole_pages: Int, dirtied: Int }
 
 // Stands in for the origin of a copy that a rollback has no use for.
 const unneeded = u32.max_value()
 
+// Where a run of bytes ends.
+type End = Int where 0 <= it <= max_heap_size
+
+// A field is a number in a region, and a region is a run of bytes that's known by where it starts.
+pub type FieldSize = Int where 1 <= it <= 8
+type Region = Int where 1 <= it < max_heap_size
+
+// The part of the last region written that's in a page which is saved whole. Its fields need no
+// more checks. It has at least 8 bytes, so that a field of any size fits, and it's measured by the
+// places where 4 bytes can start, since that's the commonest size.
+data Window { key: u64, start: Position, word_starts: WordStarts }
+
+type WordStarts = Int where 5 <= it <= page_size
+
+// No region starts at 0, so nothing is found in this.
+const closed = Window { key: 0, start: 0, word_starts: 5 }
+
+// The keys of two regions are far apart, so one comparison tests both the region and the offset.
+inline fn key_of(region: Region, offset: Position) -> u64 { u64((region << 32) + offset) }
+
 pub type Pages {
   pub readonly bytes: List<u8>,
+  window: Window = closed,
+  wear: List<u8>,
 
-  // For each page, the lines that may be written without saving them first.
-  dirty_lines: List<Lines>,
-
-  // Within a frame, a page's lines are always saved before the whole page is.
-  lines: Copies<line_size> = Copies(),
+  // Within a frame, a page's pieces are always saved before the whole page is.
+  pieces: Copies<piece_size> = Copies(),
   whole_pages: Copies<page_size> = Copies(),
 
-  // How many times a clean page has become dirty.
+  // The first `dirty_count` of these are the pages that were written since the newest snapshot.
+  dirty_pages: List<u32>,
+  dirty_count: Size = 0,
+
+  // The sum of that count over all the frames before.
   dirtied: Int = 0,
 
   // There's a mark for each frame that can be restored.
@@ -56,6 +81,9 @@ pub type Pages {
   pub readonly oldest_frame: Int,
   pub readonly next_frame: Int,
 }
+  where page_size <= bytes.size <= max_heap_size
+    and bytes.size == wear.size * page_size
+    and window.start + window.word_starts + 3 <= bytes.size
   tested claim 0 <= @oldest_frame and @next_frame - @oldest_frame == @marks.size <= @history
 
 pub fn Pages.new(take bytes: List<u8>, history: History, first_frame: Size) -> Pages {
@@ -64,72 +92,166 @@ pub fn Pages.new(take bytes: List<u8>, history: History, first_frame: Size) -> P
   tested claim result.oldest_frame == first_frame and result.next_frame == first_frame
 
   // Until the first snapshot there's nothing to go back to, so no page needs saving.
-  dirty_lines = List.filled(bytes.size / page_size, all_lines)
-  Pages { bytes, dirty_lines, history, oldest_frame: first_frame, next_frame: first_frame }
+  wear = List.filled(bytes.size / page_size, saved_whole)
+  dirty_pages = List.filled(wear.size + 1, u32(0))
+  Pages { bytes, wear, dirty_pages, history, oldest_frame: first_frame, next_frame: first_frame }
 }
 
 // The number of pages that the snapshots hold, in whole or in part, between them.
-pub fn Pages.saved_pages(self) -> Int { @dirtied - (@marks.first()?.dirtied else @dirtied) }
+pub fn Pages.saved_pages(self) -> Int {
+  @dirty_count + @dirtied - (@marks.first()?.dirtied else @dirtied)
+}
 
 // Lends `size` bytes for writing, once they have been saved.
-pub inline fn Pages.writable(edit self, at: Int, size: Int) -> edit [u8] {
-  require 0 <= at, 0 <= size <= @bytes.size - at
+pub inline fn Pages.writable(edit self, at: Size, size: Size) -> edit [u8] {
+  require at + size <= @bytes.size
 
   if size > 0 {
-    if at % line_size + size > line_size {
-      @save_range(at, at + size)
-    } else if not @is_dirty(at) {
-      @save_line(at)
+    if at % piece_size + size > piece_size {
+      @save_range(at, at + size, 0)
+    } else {
+      @save_piece(at, 1)
     }
   }
 
   @bytes[at..at + size]
 }
 
-pub inline fn Pages.store32(edit self, at: Int, value: u32) {
+pub inline fn Pages.store32(edit self, at: Size, value: u32) {
   @writable(at, 4).store_le32(0, value)
 }
 
-inline fn Pages.is_dirty(self, at: Size) -> Bool {
-  (@dirty_lines[at / page_size] & line_of(at)) != 0
+// Lends the piece that starts at `at`, which takes fewer tests than `writable` does.
+pub inline fn Pages.writable_piece(edit self, at: Int) -> edit [u8] {
+  require 0 <= at < @bytes.size and at % piece_size == 0
+
+  @save_piece(at, 1)
+  @bytes[at..at + piece_size]
 }
 
-fn line_of(at: Size) -> Lines { Lines(1) << (at % page_size / line_size) }
+// The first page is for what's written often, so it's always saved whole.
+pub inline fn Pages.writable_first_page(edit self) -> edit [u8] {
+  if @wear[0] != saved_whole {
+    hint.cold_path()
+    @save_page(0)
+  }
 
-fn Pages.save_line(edit self, at: Size) {
-  hint.no_inline()
-
-  edit dirty = @dirty_lines[at / page_size]
-  @dirtied += Int(dirty == 0)
-  dirty |= line_of(at)
-  @lines.push(@bytes, at - at % line_size)
+  @bytes[..page_size]
 }
 
-fn Pages.save_range(edit self, from: Size, to: Size) {
-  hint.no_inline()
+// Returns a field's position, if it's in the window.
+pub inline fn Pages.find_in_window(self, region: Region, offset: Int, size: FieldSize) -> Int? {
+  if not 0 <= offset < max_heap_size { return none }
+  distance = key_of(region, offset) -% @window.key
+  if distance >= u64(@window.word_starts + (4 - size)) { return none }
+  @window.start + Int(distance)
+}
 
-  var at = from - from % line_size
-  while at < to {
-    page = at / page_size
-    end = min(to, (page + 1) * page_size)
-    if end - at > page_size / 2 {
+// Writes a field if it's in the window, and returns whether it was.
+pub inline fn Pages.write_in_window(
+  edit self,
+  region: Region,
+  offset: Int,
+  size: FieldSize,
+  store: fn(edit [u8]),
+) -> Bool {
+  at = @find_in_window(region, offset, size) else return false
+  store(edit @bytes[at..at + size])
+  true
+}
+
+// Lends a field for writing, and moves the window there if its page is saved whole. The caller has
+// to close the window if the region ceases to be one.
+pub inline fn Pages.writable_field(
+  edit self,
+  region: Region,
+  region_end: End,
+  at: Position,
+  size: FieldSize,
+) -> edit [u8] {
+  require region <= at and at + size <= region_end <= @bytes.size
+
+  page_start = at & ~(page_size - 1)
+  page_end = page_start + page_size
+  if @wear[at / page_size] == saved_whole and at + size <= page_end {
+    start = max(page_start, region)
+    word_starts = min(page_end, region_end) - start - 3
+    if word_starts >= 5 {
+      @window = Window { key: key_of(region, start - region), start, word_starts }
+    }
+  } else {
+    @save_field(at, size)
+  }
+
+  @bytes[at..at + size]
+}
+
+pub fn Pages.close_window(edit self) { @window = closed }
+
+fn Pages.save_field(edit self, at: Position, size: FieldSize) {
+  require at + size <= @bytes.size
+
+  hint.no_inline()
+  page = at / page_size
+  if at % piece_size + size > piece_size {
+    @save_range(at, at + size, field_wear)
+  } else if page > 0 and @wear[page - 1] == saved_whole {
+    // The writes have most likely run on from that page, and will go on through this one.
+    @save_page(page)
+  } else {
+    @save_piece(at, field_wear)
+  }
+}
+
+inline fn Pages.save_piece(edit self, at: Position, cost: u8) {
+  require at < @bytes.size, cost <= max_wear
+
+  page = at / page_size
+  wear = @wear[page]
+  if wear <= max_wear - cost {
+    @set_wear(page, wear, wear + cost)
+    @pieces.push(@bytes, u32(at / piece_size))
+  } else if wear != saved_whole {
+    hint.cold_path()
+    @save_page(page)
+  }
+}
+
+// Whether a page was clean is hard to predict, so it's always put in the list's next place, and
+// then counted or not.
+inline fn Pages.set_wear(edit self, page: Size, before: u8, wear: u8) {
+  require page < @wear.size
+
+  @dirty_pages[@dirty_count] = u32(page)
+  @dirty_count += Int(before == 0)
+  @wear[page] = wear
+}
+
+fn Pages.save_range(edit self, from: Position, to: End, extra_wear: u8) {
+  require from < to <= @bytes.size
+
+  hint.no_inline()
+  for page in from / page_size..=(to - 1) / page_size {
+    wear = @wear[page]
+    if wear == saved_whole { continue }
+    first = max(from, page * page_size) / piece_size
+    end = (min(to, (page + 1) * page_size) + piece_size - 1) / piece_size
+    worn = Int(wear) + end - first + extra_wear
+    if worn > max_wear {
       @save_page(page)
     } else {
-      for line in at..end by line_size {
-        if not @is_dirty(line) { @save_line(line) }
-      }
+      @set_wear(page, wear, u8(worn))
+      @pieces.push_run(@bytes, u32(first), u32(end))
     }
-
-    at = end
   }
 }
 
 fn Pages.save_page(edit self, page: Size) {
-  edit dirty = @dirty_lines[page]
-  if dirty == all_lines { return }
-  @dirtied += Int(dirty == 0)
-  dirty = all_lines
-  @whole_pages.push(@bytes, page * page_size)
+  require page < @wear.size
+
+  hint.no_inline()
+  @set_wear(page, @wear[page], saved_whole)
+  @whole_pages.push(@bytes, u32(page))
 }
 
 // Saves the bytes as they are now, and returns the frame's number. If the ring is full, the oldest
@@ -139,15 +261,21 @@ pub fn Pages.snapshot(edit self) -> Int {
   tested claim @oldest_frame == max(old @oldest_frame, @next_frame - @history)
   tested claim @bytes == old @bytes and @history == old @history
 
-  if @marks.is_empty() { @dirty_lines.fill(0) } else { @mark_clean() }
+  @close_window()
+  if @marks.is_empty() { @wear.fill(0) } else { @mark_clean() }
   if @marks.size == @history {
     @marks.pop_front()
     @oldest_frame += 1
   }
 
-  @marks.push_back(Mark { lines: @lines.end, whole_pages: @whole_pages.end, dirtied: @dirtied })
+  @marks.push_back(Mark {
+    pieces: @pieces.end(),
+    whole_pages: @whole_pages.end(),
+    dirtied: @dirtied,
+  })
+
   @next_frame += 1
-  @lines.drop_before(@marks[0].lines)
+  @pieces.drop_before(@marks[0].pieces)
   @whole_pages.drop_before(@marks[0].whole_pages)
   @next_frame - 1
 }
@@ -161,6 +289,7 @@ pub fn Pages.roll_back(edit self, frame: Int) fails RollbackError {
   if frame < @oldest_frame { fail :too_old }
   if frame >= @next_frame { fail :not_saved }
 
+  @close_window()
   @mark_clean()
   kept = frame - @oldest_frame + 1
   @cancel_later_copies(@marks[kept - 1].whole_pages)
@@ -172,34 +301,34 @@ pub fn Pages.roll_back(edit self, frame: Int) fails RollbackError {
 // Only the earliest copy of a page matters, so a page that every frame wrote is restored once. The
 // pages that have a copy are left dirty, until `undo_to` reaches it.
 fn Pages.cancel_later_copies(edit self, first: Int) {
-  for number in first..@whole_pages.end {
-    edit origin = @whole_pages.origin(number)
-    edit dirty = @dirty_lines[origin / page_size]
-    if dirty != 0 { origin = unneeded }
-    dirty = all_lines
-  }
+  edit wear = @wear[..]
+  @whole_pages.each_origin_from(first, (edit page) => {
+    if replace(edit wear[page], saved_whole) != 0 { page = unneeded }
+  })
 }
 
 // Undoes the one frame that followed a mark.
 fn Pages.undo_to(edit self, mark: Mark) {
-  for number in mark.whole_pages..@whole_pages.end {
-    origin = @whole_pages.origin(number)
-    if origin == unneeded { continue }
-    @whole_pages.restore(number, edit @bytes)
-    @dirty_lines[origin / page_size] = 0
-  }
+  edit bytes = @bytes[..]
+  edit wear = @wear[..]
+  @whole_pages.pop_from(mark.whole_pages, (page, contents) => {
+    if page != unneeded {
+      bytes.chunk(page, page_size).copy_from(contents)
+      wear[page] = 0
+    }
+  })
 
-  for number in mark.lines..@lines.end { @lines.restore(number, edit @bytes) }
-  @whole_pages.drop_from(mark.whole_pages)
-  @lines.drop_from(mark.lines)
+  @pieces.pop_from(mark.pieces, (piece, contents) => {
+    bytes.chunk(piece, piece_size).copy_from(contents)
+  })
+
   @dirtied = mark.dirtied
 }
 
 // Cleans the pages that were written since the newest snapshot.
 fn Pages.mark_clean(edit self) {
-  mark = @marks[@marks.size - 1]
-  for number in mark.lines..@lines.end { @dirty_lines[@lines.origin(number) / page_size] = 0 }
-  for number in mark.whole_pages..@whole_pages.end {
-    @dirty_lines[@whole_pages.origin(number) / page_size] = 0
-  }
+  edit wear = @wear[..]
+  for page in @dirty_pages[..@dirty_count] { wear[page] = 0 }
+  @dirtied += @dirty_count
+  @dirty_count = 0
 }

@@ -37,21 +37,21 @@ test "one busy frame doesn't make the pool grow again each time around the ring"
   }
 
   // The busy frame's 16 pages are held with 3 quiet frames, or the 4 quiet ones are held together.
-  expect pages.whole_pages.capacity() == 16 and pages.lines.capacity() == 4
+  expect pages.whole_pages.capacity() == 16 and pages.pieces.capacity() == 4
 }
 
-test "a page that's saved by the line in some frames and whole in others is undone to any of them" {
+test "a page that's saved by the piece in some frames and whole in others is undone to any of them" {
   var pages = blank(1, 4), kept = List<List<u8>>()
   for frame in 0..4 {
     _ = pages.snapshot()
     kept.push(pages.bytes)
-    pages.store32(frame % 2 * line_size, u32(frame + 1))
+    pages.store32(frame % 2 * piece_size, u32(frame + 1))
     if each(false, true) { pages.writable(0, page_size).fill(u8(frame + 10)) }
   }
 
   frame = each(0..4)
   pages.roll_back(frame)
-  expect pages.bytes == kept[frame] and pages.dirty_lines == [0]
+  expect pages.bytes == kept[frame] and pages.wear == [0]
 }
 
 // The plain version copies every byte at every snapshot.

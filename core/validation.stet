@@ -13,33 +13,43 @@ LoadError is Shown {
   }
 }
 
-// The root and the blocks' contents aren't checked, since a link is checked when it's followed.
-pub fn validate(bytes: [u8]) fails LoadError {
+// The heap is copied this far ahead of the check, which then finds its headers in the cache.
+const copy_ahead = 16 * 1024
+
+// What a walk from one end of the heap to the other found. `final_span` is that of the gap that
+// ends the heap, or 0.
+data Gaps { count: Int, final_span: Int }
+
+// Returns a copy of the bytes, if they're a sound heap. The root and the blocks' contents aren't
+// checked, since a link is checked when it's followed.
+pub fn checked_copy(bytes: [u8]) -> List<u8> fails LoadError {
   claim never panics
+  claim if succeeds { result == bytes }
 
   if bytes.le32(0) != signature { fail :not_a_heap }
   if bytes.le32(heap_size_at) is not some(size) or size != bytes.size { fail :wrong_size }
   if bytes.size % page_size != 0 or not page_size <= bytes.size <= max_heap_size { fail :damaged }
 
-  var unlisted = checked_gaps(bytes)
-  for bin in 0..64 * bin_words {
-    is_marked = (bytes[bin_bits_at + bin / 8] >> (bin % 8)) % 2 == 1
-    has_gaps = bin < bin_count and links.follow(bytes, first_gap_at(bin)) is not none
-    if is_marked != has_gaps { fail :damaged }
-    if has_gaps { check_bin(bytes, bin, edit unlisted) }
-  }
-
-  if not unlisted.is_empty() { fail :damaged }
+  var heap = List<u8>()
+  heap.reserve_exact(bytes.size)
+  gaps = check_blocks(bytes, edit heap)
+  heap.extend(bytes[heap.size..])
+  check_bins(bytes, gaps)
+  heap
 }
 
-// Walks the blocks and gaps from end to end, and returns where the gaps are.
-fn checked_gaps(bytes: [u8]) -> Set<Int> fails LoadError {
-  require page_size <= bytes.size <= max_heap_size, bytes.size % granule == 0
-  claim if succeeds { are_inside(bytes, result) }
+// Walks the blocks and gaps from end to end, and adds the bytes that it passes to `copied`.
+fn check_blocks(bytes: [u8], edit copied: List<u8>) -> Gaps fails LoadError {
+  require page_size <= bytes.size <= max_heap_size, bytes.size % granule == 0, copied.is_empty()
+  claim copied.size <= bytes.size and copied == bytes[..copied.size]
 
-  var gaps = Set<Int>(), at = blocks_start(bytes.size), last_gap = 0, gap_total = 0, live_count = 0
+  var at = blocks_start(bytes.size), last_gap = 0, gap_count = 0, gap_total = 0, live_count = 0
   while at < bytes.size {
-    invariant at % granule == 0 and are_inside(bytes, gaps)
+    invariant at % granule == 0 and copied.size <= bytes.size and copied == bytes[..copied.size]
+
+    if at >= copied.size {
+      copied.extend(bytes[copied.size..min(at + copy_ahead, bytes.size)])
+    }
 
     var span: Int = word(bytes, at)
     if is_live(bytes, at) {
@@ -52,8 +62,8 @@ fn checked_gaps(bytes: [u8]) -> Set<Int> fails LoadError {
         fail :damaged
       }
 
-      gaps.add(at)
       last_gap = span
+      gap_count += 1
       gap_total += span
     }
 
@@ -61,31 +71,47 @@ fn checked_gaps(bytes: [u8]) -> Set<Int> fails LoadError {
   }
 
   // A stray bit would let a handle into the middle of a block.
-  live_bits = bytes[live_bits_at..live_byte(bytes.size)].sum(byte => byte.count_ones())
+  var live_bits = 0
+  for word_at in live_bits_at..live_byte(bytes.size) by 8 {
+    live_bits += bytes.load_le64(word_at).count_ones()
+  }
+
   if at != bytes.size or live_bits != live_count or gap_total != free_bytes(bytes) { fail :damaged }
-  gaps
+  Gaps { count: gap_count, final_span: last_gap }
 }
 
-// Crosses a bin's gaps off as it finds them, so that a list that loops is refused too.
-fn check_bin(bytes: [u8], bin: Bin, edit unlisted: Set<Int>) fails LoadError {
-  require page_size <= bytes.size <= max_heap_size
-  proved require are_inside(bytes, unlisted)
-  claim are_inside(bytes, unlisted)
+// Checks that the bins list each gap once, and nothing else. No gap can come twice, since it names
+// only one bin and one gap before it, so it's enough to count them.
+fn check_bins(bytes: [u8], gaps: Gaps) fails LoadError {
+  require page_size <= bytes.size <= max_heap_size, bytes.size % granule == 0
 
-  var previous: Int? = none, current = links.follow(bytes, first_gap_at(bin))
-  while current is some(gap) {
-    decreases unlisted.size
+  var unlisted = gaps.count
+  for bin in 0..64 * bin_words {
+    is_marked = (bytes[bin_bits_at + bin / 8] >> (bin % 8)) % 2 == 1
+    var current = if bin < bin_count { links.follow(bytes, first_gap_at(bin)) } else { none }
+    if is_marked != (current is not none) { fail :damaged }
 
-    if not unlisted.swap_remove(gap) { fail :damaged }
-    if bin_of(word(bytes, gap)) != bin { fail :damaged }
-    if links.follow(bytes, gap + previous_gap) != previous { fail :damaged }
-    previous = gap
-    current = links.follow(bytes, gap + next_gap)
+    var previous: Int? = none
+    while current is some(gap) {
+      decreases unlisted
+
+      if unlisted <= 0 or not 0 <= gap <= bytes.size - granule { fail :damaged }
+      span = word(bytes, gap)
+      if not granule <= span <= bytes.size - gap or bin_of(span) != bin { fail :damaged }
+      if span != gap_ending_at(bytes, gap + span, gaps) { fail :damaged }
+      if links.follow(bytes, gap + previous_gap) != previous { fail :damaged }
+      unlisted -= 1
+      previous = gap
+      current = links.follow(bytes, gap + next_gap)
+    }
   }
+
+  if unlisted != 0 { fail :damaged }
 }
 
-spec fn are_inside(bytes: [u8], gaps: Set<Int>) -> Bool {
-  every gap in gaps {
-    0 <= gap <= bytes.size - granule and granule <= bytes.load_le32(gap) <= bytes.size - gap
-  }
+// The span of the gap that ends here, or 0 if none does. It goes only by what the walk has checked,
+// which a block's contents can't imitate.
+inline fn gap_ending_at(bytes: [u8], end: Int, gaps: Gaps) -> Int {
+  if end == bytes.size { return gaps.final_span }
+  if is_live(bytes, end) { word(bytes, end + gap_before) } else { 0 }
 }

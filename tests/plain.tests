@@ -107,6 +107,49 @@ pub fn Plain.free(edit self, block: Int) {
   @set_word(free_bytes_at, @word(free_bytes_at) + span)
 }
 
+// Whether the bookkeeping is sound, in a heap whose signature and size are right.
+pub fn is_sound(bytes: [u8]) -> Bool {
+  plain = Plain { bytes, history: 1 }
+  var unlisted = plain.checked_gaps() else return false
+  for bin in 0..256 {
+    var previous: Int? = none
+    var current = if bin <= 200 { plain.follow(first_gap_at(bin)) } else { none }
+    if plain.has_bit(bin_bits_at, bin) != (current is not none) { return false }
+    while current is some(gap) {
+      if not unlisted.swap_remove(gap) or bin_of(plain.word(gap)) != bin { return false }
+      if plain.follow(gap + 12) != previous { return false }
+      (previous, current) = (gap, plain.follow(gap + 8))
+    }
+  }
+
+  unlisted.is_empty()
+}
+
+// Walks the blocks and gaps from end to end, and returns where the gaps are.
+fn Plain.checked_gaps(self) -> Set<Int>? {
+  var gaps = Set<Int>(), last_gap = 0, gap_total = 0, live_count = 0
+  var at = (live_bits_at + @bytes.size / 128).round_up(16)
+  while at < @bytes.size {
+    if @is_live(at + 8) {
+      if @word(at + 4) != last_gap { return none }
+      (last_gap, live_count) = (0, live_count + 1)
+      at += (@word(at) + 8).round_up(16)
+    } else {
+      if last_gap != 0 or @word(at) % 16 != 0 or @word(at) == 0 { return none }
+      gaps.add(at)
+      (last_gap, gap_total) = (@word(at), gap_total + @word(at))
+      at += last_gap
+    }
+  }
+
+  live_bits = @bytes[live_bits_at..][..@bytes.size / 128].sum(byte => byte.count_ones())
+  if at != @bytes.size or live_bits != live_count or gap_total != @word(free_bytes_at) {
+    return none
+  }
+
+  gaps
+}
+
 fn bin_of(span: Int) -> Int {
   var granules = span / 16, bin = 0
   while granules >= 16 { (granules, bin) = (granules / 2, bin + 8) }

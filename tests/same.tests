@@ -193,3 +193,30 @@ test "the same holds in a long run, on a crowded heap or a roomy one" (
   heap_size = if seed % 2 == 0 { 13 * 1024 } else { 70 * 1024 }
   expect run(heap_size, history, random_steps(seed, 1500)).arena.next_frame() > 0
 }
+
+test "a damaged heap opens exactly when the plain version finds it sound" (seed: u32) {
+  var rng = random.new(seed), arena = Arena(4096, 1)
+  blocks = List.filled_by(40, _ => arena.allocate(rng.below(60)))
+  for block in rng.sample(blocks, 15) { arena.free(block) }
+
+  // Bookkeeping is rarely 0, and damage that moves it by whole granules is the hardest to notice.
+  targets =
+    List.filled_by(1020, index => index + 2).filter(word => arena.bytes().load_le32(4 * word) != 0)
+  for _ in 0..200 {
+    var bytes = copy arena.bytes()
+    for _ in 0..=rng.below(2) {
+      at = 4 * (targets[rng.below(targets.size)] + rng.below(2))
+      change = if rng.below(4) == 0 { 1 << rng.below(32) } else { 16 * rng.between(-8, 8) }
+      bytes.store_le32(
+        at,
+        if rng.below(8) == 0 { 0 } else { bytes.load_le32(at) +% u32.wrap(change) },
+      )
+    }
+
+    if plain.is_sound(bytes) {
+      expect Arena.from_bytes(bytes, 1).bytes() == bytes
+    } else {
+      expect Arena.from_bytes(bytes, 1) fails :damaged
+    }
+  }
+}
