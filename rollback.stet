@@ -227,8 +227,8 @@ data Place { at: Int, block_end: Int }
 inline fn Arena.locate(self, block: Block, offset: Int, size: Size) -> Place fails AccessError {
   spec room = allocator.block_size(@pages.bytes, block.header())
 
-  tested claim succeeds == (@is_live(block) and 0 <= offset and offset + size <= room)
-  tested claim if succeeds {
+  claim succeeds == (@is_live(block) and 0 <= offset and offset + size <= room)
+  claim if succeeds {
     result.at == block.position + offset and result.block_end == block.position + room
   }
 

@@ -49,7 +49,7 @@ pub fn format(edit pages: Pages) {
 
 // Returns the position of a new block whose contents are `size` zeros, or none if no gap fits it.
 pub fn allocate(edit pages: Pages, size: Size) -> Int? {
-  tested claim if result is none { identical(pages, old pages) }
+  claim if result is none { identical(pages, old pages) }
 
   span = span_for(size)
   room = free_bytes(pages.bytes)

@@ -84,12 +84,12 @@ pub type Pages {
   where page_size <= bytes.size <= max_heap_size
     and bytes.size == wear.size * page_size
     and window.start + window.word_starts + 3 <= bytes.size
-  tested claim 0 <= @oldest_frame and @next_frame - @oldest_frame == @marks.size <= @history
+  claim 0 <= @oldest_frame and @next_frame - @oldest_frame == @marks.size <= @history
 
 pub fn Pages.new(take bytes: List<u8>, history: History, first_frame: Size) -> Pages {
   require bytes.size % page_size == 0
-  tested claim result.history == history
-  tested claim result.oldest_frame == first_frame and result.next_frame == first_frame
+  claim result.history == history
+  claim result.oldest_frame == first_frame and result.next_frame == first_frame
 
   // Until the first snapshot there's nothing to go back to, so no page needs saving.
   wear = List.filled(bytes.size / page_size, saved_whole)
@@ -257,9 +257,9 @@ fn Pages.save_page(edit self, page: Size) {
 // Saves the bytes as they are now, and returns the frame's number. If the ring is full, the oldest
 // frame is forgotten.
 pub fn Pages.snapshot(edit self) -> Int {
-  tested claim result == old @next_frame and @next_frame == result + 1
-  tested claim @oldest_frame == max(old @oldest_frame, @next_frame - @history)
-  tested claim @bytes == old @bytes and @history == old @history
+  claim result == old @next_frame and @next_frame == result + 1
+  claim @oldest_frame == max(old @oldest_frame, @next_frame - @history)
+  claim @bytes == old @bytes and @history == old @history
 
   @close_window()
   if @marks.is_empty() { @wear.fill(0) } else { @mark_clean() }
@@ -282,9 +282,9 @@ pub fn Pages.snapshot(edit self) -> Int {
 
 // Puts the bytes back as they were at a frame's snapshot, and forgets all later frames.
 pub fn Pages.roll_back(edit self, frame: Int) fails RollbackError {
-  tested claim fails == not (old @oldest_frame <= frame < old @next_frame)
-  tested claim if fails { identical(self, old self) } else { @next_frame == frame + 1 }
-  tested claim @oldest_frame == old @oldest_frame and @history == old @history
+  claim fails == not (old @oldest_frame <= frame < old @next_frame)
+  claim if fails { identical(self, old self) } else { @next_frame == frame + 1 }
+  claim @oldest_frame == old @oldest_frame and @history == old @history
 
   if frame < @oldest_frame { fail :too_old }
   if frame >= @next_frame { fail :not_saved }
