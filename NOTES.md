@@ -5,6 +5,8 @@
   this is taken to mean two things: a copy of the bytes opens as a working arena with no link
   rewritten, and links can be followed in place at any offset of any buffer. Blocks never move
   within a heap, so there's no compaction.
+- SPEC.md has the ring "save only the pages that changed". That's taken to allow saving less than
+  the whole of a changed page. `saved_pages()` counts a page whether all or part of it was saved.
 
 ## Rules that must always hold
 1. Rolling back gives me the heap of that frame byte for byte, free space included.
@@ -14,7 +16,7 @@
    allocator's bookkeeping.
 4. After the heap's bytes are copied elsewhere, every link leads to the same object as before.
 5. The same calls on the same bytes give the same bytes, so a replay, a copy and the other player's
-   machine all agree.
+   machine all agree, even if that has an earlier version of this package.
 6. Freed space is never lost: an allocation is refused only when no gap is large enough.
 7. A snapshot costs only the pages that were written, however large the heap is.
 
@@ -26,5 +28,6 @@
 - A block may have a size of 0.
 - Freeing a block doesn't erase it, so `bytes()` may still hold its old contents.
 - A page counts as changed once it's written, even with the value that it already had.
-- The ring's slots are made up front, so a very large `history` costs memory even while it's unused.
-  Memory for saved pages grows to the most that the ring has held at once, and is then reused.
+- A large `history` costs memory only as it fills. Memory for saved pages and pieces grows to about
+  the most of each that the ring has held at once, and is then reused. A page can take up to twice
+  its size in one frame, if pieces of it were saved before the whole was.

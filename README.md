@@ -3,8 +3,9 @@
 An arena for all of a fighting game's state. Snapshot it every frame, and when an opponent's button
 arrives late, roll back and play those frames again.
 
-- **Snapshots are cheap.** Writes go through the arena, which saves a 1 KiB page the first time
-  that a frame changes it. The size of the heap doesn't matter.
+- **Snapshots are cheap.** Writes go through the arena, which marks each 1 KiB page that a frame
+  changes. It saves just the 16-byte pieces that were written, or the whole page if it's busy. The
+  size of the heap doesn't matter.
 - **Rollbacks are exact.** The allocator's bookkeeping is inside the heap, so allocations and frees
   are undone with everything else, and a replay puts each block in the same place.
 - **The heap can move.** Each link is a distance from its own position, so a copy of the bytes works
@@ -86,11 +87,16 @@ Both heaps match an offline game, byte for byte.
 
 ## Speed
 
-    stet build test/long_match.stet -o tmp/long_match && tmp/long_match
+    stet build test/online_match.stet -o tmp/online_match && tmp/online_match
 
-That plays 50,000 frames on an 8 MiB heap of 20,000 objects, touching about 50 pages in each. Every
-frame is played twice, with 11,000 rollbacks of 1 to 8 frames. It takes about half a second on one
-core, or 5 microseconds for each frame played.
+That plays 400,000 frames on an 8 MiB heap of 20,000 objects. Each frame rewrites about 700 fields
+one at a time, and replaces 4 objects. One frame in three rolls back, which makes a million frames
+played, and 200 spectators get a copy. It takes about 3 seconds on one core of a shared server, or 3
+microseconds for each frame played. It peaks at under 17 MB, nearly all of it the two heaps.
+
+Write one block's fields together where you can. The arena remembers the block that it last wrote,
+and its fields then take one comparison each. Changing blocks on every write costs about 4 ns a
+field. bench/odd_loads.stet times that, and other loads that are unlike a match.
 
 ## What's proved
 
@@ -99,14 +105,18 @@ core, or 5 microseconds for each frame played.
 - A link's encoding leads to the same place wherever in a buffer the heap is copied, and
   `from_bytes` changes no byte. `get_link` returns only live blocks.
 - The check that reads and writes share accepts a field exactly when its block is marked live and
-  the field lies within the block's recorded size. Keeping those records right is only tested.
+  the field lies within the block's recorded size. Keeping those records right is only tested. So is
+  the shortcut that lets a number in the last block written skip this check.
 - A failed `allocate`, `free` or `set_link` changes nothing.
 - No bytes can make the check in `from_bytes` panic.
 
 ## What's only tested
 
-- A rollback restores every byte, and snapshots hold just the pages that were written. Both are
+- A rollback restores every byte, and snapshots hold only pages that were written. Both are
   compared with a plain version that copies the whole heap at every frame.
+- Reads, writes, allocations and frees, including mistaken ones, give the same answers, failures and
+  bytes as a plain version that checks every access from scratch. `from_bytes` accepts the same
+  damaged heaps as that does.
 - Live blocks never overlap, and an allocation is refused only when no gap fits it. These are
   compared with a plain list of blocks.
 - Contents and links survive any mix of allocations, frees, rollbacks and moves, as compared with a
