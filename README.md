@@ -91,11 +91,12 @@ Both heaps match an offline game, byte for byte.
 
 That plays 400,000 frames on an 8 MiB heap of 20,000 objects. Each frame rewrites about 700 fields
 one at a time, and replaces 4 objects. One frame in three rolls back, which makes a million frames
-played, and 200 spectators get a copy. It takes about 3 seconds on one core of a shared server, or 3
-microseconds for each frame played. It peaks at under 17 MB, nearly all of it the two heaps.
+played, and 200 spectators get a copy. It takes 3 to 4 seconds on one core of a busy shared server,
+or that many microseconds for each frame played. It peaks at about 16 MB, nearly all of it the two
+heaps.
 
 Write one block's fields together where you can. The arena remembers the block that it last wrote,
-and its fields then take one comparison each. Changing blocks on every write costs about 4 ns a
+and its fields then take one comparison each. Changing blocks on every write costs about 8 ns a
 field. bench/odd_loads.stet times that, and other loads that are unlike a match.
 
 ## What's proved

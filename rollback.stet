@@ -7,7 +7,6 @@
 
 pub module
 
-import hint
 import ./core/allocator { header_size }
 import ./core/bins { granule }
 import ./core/links
@@ -198,11 +197,10 @@ inline fn Arena.read_number<T: Plain>(
   size: FieldSize,
   load: fn([u8]) -> T,
 ) -> T fails AccessError {
-  if @pages.find_in_window(block.position, offset, size) is some(at) {
-    return load(@pages.bytes[at..at + size])
-  }
+  at = @pages.find_in_window(block.position, offset, size)
+    else return load(@get_bytes(block, offset, size))
 
-  load(@get_bytes(block, offset, size))
+  load(@pages.bytes[at..at + size])
 }
 
 inline fn Arena.write_number(
@@ -212,11 +210,10 @@ inline fn Arena.write_number(
   size: FieldSize,
   store: fn(edit [u8]),
 ) fails AccessError {
-  if @pages.write_in_window(block.position, offset, size, store) { return }
-
-  hint.cold_path()
-  place = @locate(block, offset, size)
-  store(edit @pages.writable_field(block.position, place.block_end, place.at, size))
+  if not @pages.write_in_window(block.position, offset, size, store) {
+    place = @locate(block, offset, size)
+    store(edit @pages.writable_field(block.position, place.block_end, place.at, size))
+  }
 }
 
 data Place { at: Int, block_end: Int }

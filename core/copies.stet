@@ -3,7 +3,6 @@
 //
 // It's one circular buffer for all frames, so a busy frame doesn't enlarge a buffer for each in
 // turn. Unlike a Deque, it drops any number of items at once, and doesn't double when it's full.
-import hint
 
 pub type Copies<size> {
   contents: List<[u8; size]> = [],
@@ -30,11 +29,7 @@ pub fn Copies.capacity<size>(self) -> Size { @origins.size }
 pub fn Copies.end<size>(self) -> Int { @number_of_slot_0 + @end_slot }
 
 pub inline fn Copies.push<size>(edit self, heap: [u8], piece: u32) {
-  while @end_slot == @free_until {
-    hint.cold_path()
-    @make_room()
-  }
-
+  while @end_slot == @free_until { @make_room() }
   @contents[@end_slot].copy_from(heap.chunk(piece, size))
   @origins[@end_slot] = piece
   @end_slot += 1
@@ -45,7 +40,6 @@ pub inline fn Copies.push_run<size>(edit self, heap: [u8], from: u32, to: u32) {
   require from <= to, to * size <= heap.size
 
   if to - from > @free_until - @end_slot {
-    hint.cold_path()
     for piece in from..to { @push(heap, piece) }
     return
   }
@@ -61,9 +55,8 @@ pub inline fn Copies.push_run<size>(edit self, heap: [u8], from: u32, to: u32) {
   @end_slot += count
 }
 
-fn Copies.make_room<size>(edit self) {
-  hint.no_inline()
-
+// This is seldom needed, and `simd` keeps it from being inlined into every `push`.
+simd fn Copies.make_room<size>(edit self) {
   if @end() - @first == @origins.size {
     // The new slots go between the newest copy and the oldest.
     wrapped = @origins.size - @end_slot

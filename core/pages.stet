@@ -6,7 +6,6 @@
 //
 // Most dirty pages have only a few bytes written, so a write saves just the pieces that it covers.
 // Each also adds to its page's wear, and a page that's worn out is saved whole, once for the frame.
-import hint
 import ./copies { Copies }
 import ./links { Position, max_heap_size }
 
@@ -131,11 +130,7 @@ pub inline fn Pages.writable_piece(edit self, at: Int) -> edit [u8] {
 
 // The first page is for what's written often, so it's always saved whole.
 pub inline fn Pages.writable_first_page(edit self) -> edit [u8] {
-  if @wear[0] != saved_whole {
-    hint.cold_path()
-    @save_page(0)
-  }
-
+  if @wear[0] != saved_whole { @save_page(0) }
   @bytes[..page_size]
 }
 
@@ -143,8 +138,11 @@ pub inline fn Pages.writable_first_page(edit self) -> edit [u8] {
 pub inline fn Pages.find_in_window(self, region: Region, offset: Int, size: FieldSize) -> Int? {
   if not 0 <= offset < max_heap_size { return none }
   distance = key_of(region, offset) -% @window.key
-  if distance >= u64(@window.word_starts + (4 - size)) { return none }
-  @window.start + Int(distance)
+  if distance < u64(@window.word_starts + (4 - size)) {
+    @window.start + Int(distance)
+  } else {
+    none
+  }
 }
 
 // Writes a field if it's in the window, and returns whether it was.
@@ -188,10 +186,11 @@ pub inline fn Pages.writable_field(
 
 pub fn Pages.close_window(edit self) { @window = closed }
 
-fn Pages.save_field(edit self, at: Position, size: FieldSize) {
+// A simd function is never inlined. That keeps each `set_i32` small enough that a game's own
+// helpers around it still are, without which a match takes 1.5 times as long.
+simd fn Pages.save_field(edit self, at: Position, size: FieldSize) {
   require at + size <= @bytes.size
 
-  hint.no_inline()
   page = at / page_size
   if at % piece_size + size > piece_size {
     @save_range(at, at + size, field_wear)
@@ -212,7 +211,6 @@ inline fn Pages.save_piece(edit self, at: Position, cost: u8) {
     @set_wear(page, wear, wear + cost)
     @pieces.push(@bytes, u32(at / piece_size))
   } else if wear != saved_whole {
-    hint.cold_path()
     @save_page(page)
   }
 }
@@ -230,7 +228,6 @@ inline fn Pages.set_wear(edit self, page: Size, before: u8, wear: u8) {
 fn Pages.save_range(edit self, from: Position, to: End, extra_wear: u8) {
   require from < to <= @bytes.size
 
-  hint.no_inline()
   for page in from / page_size..=(to - 1) / page_size {
     wear = @wear[page]
     if wear == saved_whole { continue }
@@ -249,7 +246,6 @@ fn Pages.save_range(edit self, from: Position, to: End, extra_wear: u8) {
 fn Pages.save_page(edit self, page: Size) {
   require page < @wear.size
 
-  hint.no_inline()
   @set_wear(page, @wear[page], saved_whole)
   @whole_pages.push(@bytes, u32(page))
 }
