@@ -85,6 +85,49 @@ test "a block that was just written can't be overrun, or reached from another bl
   }
 }
 
+test "a field on or over the edge of the page that was just written is rolled back" {
+  var arena = Arena(4096, 1)
+  block = arena.allocate(3000)
+  frame = arena.snapshot()
+  before = copy arena.bytes()
+  for _ in 0..5 { arena.set_i32(block, 1500, 1) }
+  expect arena.pages.find_in_window(block.position, 1500, 4) is not none
+
+  offset = each(2, 3) * page_size - block.position + each(-9..=1)
+  match each(1, 4, 8) {
+    1 => arena.set_u8(block, offset, 9)
+    4 => arena.set_i32(block, offset, -1)
+    else => arena.set_u64(block, offset, u64.max_value())
+  }
+
+  arena.roll_back(frame)
+  expect arena.bytes() == before
+}
+
+test "a call that fails changes nothing" {
+  var arena = Arena(4096, 1)
+  block = arena.allocate(8)
+  freed = arena.allocate(8)
+  arena.free(freed)
+  arena.set_root(block)
+  arena.set_link(block, 0, block)
+  frame = arena.snapshot()
+
+  before = copy arena
+  expect arena.set_root(freed) fails :not_live
+  expect arena.set_link(block, 0, freed) fails :not_live
+  expect arena.set_link(block, 5, none) fails :out_of_bounds
+  expect arena.set_u8(freed, 0, 1) fails :not_live
+  expect arena.set_i32(block, 5, 1) fails :out_of_bounds
+  expect arena.set_u64(block, 1, 1) fails :out_of_bounds
+  expect arena.edit_bytes(block, 0, 9) fails :out_of_bounds
+  expect arena.allocate(4000) fails OutOfSpace { size: 4000 }
+  expect arena.free(freed) fails :not_live
+  expect arena.roll_back(frame - 1) fails :too_old
+  expect arena.roll_back(frame + 1) fails :not_saved
+  expect arena == before and arena.root() == block
+}
+
 test "a block from a larger arena is refused" {
   var large = Arena(1 << 20, 1)
   expect Arena(4096, 1).get_u8(large.allocate(1), 0) fails :not_live
