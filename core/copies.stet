@@ -3,6 +3,12 @@
 //
 // It's one circular buffer for all frames, so a busy frame doesn't enlarge a buffer for each in
 // turn. Unlike a Deque, it drops any number of items at once, and doesn't double when it's full.
+part proofs/copies
+
+import ./links { max_heap_size }
+
+// Stands in for the origin of a copy that a rollback has no use for.
+const unneeded = u32.max_value()
 
 pub type Copies<size> {
   contents: List<[u8; size]> = [],
@@ -16,9 +22,12 @@ pub type Copies<size> {
 
   // Copies are numbered as they're added, and those in first..end() are held. The newest are just
   // before `end_slot`, and any that don't fit there are at the end of the buffer.
-  first: Int = 0,
+  pub readonly first: Int = 0,
   number_of_slot_0: Int = 0,
 } where contents.size == origins.size and end_slot <= free_until <= origins.size
+  // No slot that counts as free has a copy in it.
+  claim 0 <= @first <= @number_of_slot_0 + @end_slot
+  claim @number_of_slot_0 + @free_until - @first <= @origins.size
 
 pub fn Copies.new<size>() -> Copies<size> { Copies {} }
 
@@ -28,19 +37,41 @@ pub fn Copies.capacity<size>(self) -> Size { @origins.size }
 // The number that the next copy will get.
 pub fn Copies.end<size>(self) -> Int { @number_of_slot_0 + @end_slot }
 
+inline fn Copies.slot_of<size>(self, number: Int) -> Int {
+  slot = number - @number_of_slot_0
+  if slot < 0 { slot + @origins.size } else { slot }
+}
+
 pub inline fn Copies.push<size>(edit self, heap: [u8], piece: u32) {
-  while @end_slot == @free_until { @make_room() }
+  claim @adds(old self, heap, piece, piece + 1)
+
+  spec before = self
+  while @end_slot == @free_until {
+    invariant @end() == before.end() and @keeps(before)
+
+    @make_room()
+  }
+
+  spec roomy = self
   @contents[@end_slot].copy_from(heap.chunk(piece, size))
   @origins[@end_slot] = piece
   @end_slot += 1
+  prove @keeps(roomy)
 }
 
 // Adds a copy of each piece in from..to.
 pub inline fn Copies.push_run<size>(edit self, heap: [u8], from: u32, to: u32) {
   require from <= to, to * size <= heap.size
+  claim @adds(old self, heap, from, to)
 
+  spec before = self
   if to - from > @free_until - @end_slot {
-    for piece in from..to { @push(heap, piece) }
+    for piece in from..to {
+      invariant @adds(before, heap, from, piece)
+
+      @push(heap, piece)
+    }
+
     return
   }
 
@@ -48,15 +79,22 @@ pub inline fn Copies.push_run<size>(edit self, heap: [u8], from: u32, to: u32) {
   edit contents = @contents[@end_slot..@end_slot + count]
   edit origins = @origins[@end_slot..@end_slot + count]
   for index in 0..count {
+    invariant every done in 0..index {
+      origins[done] == from + done and is_copy(contents[done], heap, (from + done) * size)
+    }
+
     contents[index].copy_from(heap.chunk(from + index, size))
     origins[index] = u32(from + index)
   }
 
   @end_slot += count
+  prove @keeps(before)
 }
 
 // This is seldom needed, and `simd` keeps it from being inlined into every `push`.
 simd fn Copies.make_room<size>(edit self) {
+  claim @end() == (old self).end() and @keeps(old self)
+
   if @end() - @first == @origins.size {
     // The new slots go between the newest copy and the oldest.
     wrapped = @origins.size - @end_slot
@@ -73,30 +111,92 @@ simd fn Copies.make_room<size>(edit self) {
   @free_until = @origins.size - max(@number_of_slot_0 - @first, 0)
 }
 
-pub fn Copies.drop_before<size>(edit self, number: Int) { @first = number }
+pub fn Copies.drop_before<size>(edit self, number: Int) {
+  proved require @first <= number <= @end()
+  claim @first == number and @end() == (old self).end() and @agrees_with(old self, number, @end())
 
-// Shows `visit` the origin of each copy from `number` on, oldest first.
-pub inline fn Copies.each_origin_from<size>(edit self, number: Int, visit: fn(edit u32)) {
-  slot = number - @number_of_slot_0
-  if slot < 0 {
-    for edit origin in @origins[@origins.size + slot..] { visit(edit origin) }
-  }
-
-  for edit origin in @origins[max(slot, 0)..@end_slot] { visit(edit origin) }
+  spec before = self
+  @first = number
+  proof same_copies_agree(self, before, number, @end())
 }
 
-// Takes off the copies from `number` on, newest first, and shows each to `visit` with its origin.
-pub inline fn Copies.pop_from<size>(edit self, number: Int, visit: fn(u32, [u8])) {
-  loop {
-    slot = number - @number_of_slot_0
-    stop: Size = max(slot, 0)
-    for index in reverse stop..@end_slot { visit(@origins[index], @contents[index]) }
-    if slot >= 0 {
-      @end_slot = slot
-      return
+// Of the copies from `number` on, keeps just the earliest of each piece, so that a piece which
+// every frame wrote is restored once. `seen` is scratch space, with a 0 for each piece of the heap.
+pub fn Copies.cancel_repeats<size>(edit self, number: Int, edit seen: [u8]) {
+  proved require @first <= number <= @end(), every flag in seen { flag == 0 }
+  claim every flag in seen { flag == 0 }
+  claim @first == old @first and @end() == (old self).end() and @has_earliest_of(old self, number)
+
+  spec before = self
+  end = @end()
+  for each_copy in number..end {
+    invariant @origins.size == before.origins.size
+    invariant every n in each_copy..end { @origin(n) == before.origin(n) }
+    invariant every n in number..each_copy {
+      @origin(n) == before.origin(n)
+        or @origin(n) == unneeded and before.has(number, n, before.origin(n))
     }
 
-    @number_of_slot_0 -= @origins.size
-    (@end_slot, @free_until) = (@origins.size, @origins.size)
+    invariant every piece in 0..seen.size {
+      seen[piece] == 0 or before.has(number, each_copy, piece) and @has(number, each_copy, piece)
+    }
+
+    slot = @slot_of(each_copy)
+    prove @origins[slot] == @origin(each_copy)
+    spec previous = self
+    if replace(edit seen[@origins[slot]], 1) != 0 { @origins[slot] = unneeded }
+    prove @origins[slot] == @origin(each_copy)
+    prove every n in number..end { n == each_copy or @origin(n) == previous.origin(n) }
   }
+
+  for each_copy in number..end {
+    invariant every piece in 0..seen.size { seen[piece] == 0 or @has(each_copy, end, piece) }
+
+    piece = @origins[@slot_of(each_copy)]
+    prove piece == @origin(each_copy)
+    if piece < seen.size { seen[piece] = 0 }
+  }
+
+  proof only_repeats_canceled(self, before, number)
+}
+
+// Takes off the copies from `number` on, and puts each back in the heap, newest first.
+pub inline fn Copies.restore_from<size>(edit self, number: Int, edit heap: [u8]) {
+  proved require @first <= number <= @end(), heap.size <= max_heap_size
+  claim every at in 0..heap.size {
+    heap[at] == ((old self).earliest(number, (old self).end(), at) else (old heap)[at])
+  }
+
+  claim @first == old @first and @end() == number and @agrees_with(old self, @first, number)
+
+  spec before = self
+  spec written = heap
+  end = @end()
+  for each_copy in reverse number..end {
+    invariant every at in 0..heap.size {
+      heap[at] == (@earliest(each_copy, end, at) else written[at])
+    }
+
+    @restore(each_copy, edit heap)
+    prove every at in 0..heap.size {
+      @earliest(each_copy, end, at) == (@byte(each_copy, at) else @earliest(each_copy + 1, end, at))
+    }
+  }
+
+  if number < @number_of_slot_0 {
+    @number_of_slot_0 -= @origins.size
+    @free_until = @origins.size
+  }
+
+  @end_slot = number - @number_of_slot_0
+  proof same_copies_agree(self, before, @first, number)
+}
+
+inline fn Copies.restore<size>(self, number: Int, edit heap: [u8]) {
+  proved require heap.size <= max_heap_size
+  claim every at in 0..heap.size { heap[at] == (@byte(number, at) else (old heap)[at]) }
+
+  slot = @slot_of(number)
+  piece = @origins[slot]
+  if piece != unneeded { heap.chunk(piece, size).copy_from(@contents[slot]) }
 }

@@ -19,18 +19,31 @@ test "it agrees with a plain list as it wraps around and grows" (steps: List<Ste
       }
       :pop_newest(kept) => {
         left = kept % (held.size + 1)
-        copies.pop_from(copies.end() - held.size + left, (origin, contents) => {
-          expect held.pop() == (origin, contents.list())
-        })
+        var restored = copy heap, expected = copy heap, seen = List.filled(300, u8(0))
+        number = copies.end() - held.size + left
+        if stamp % 2 == 0 { copies.cancel_repeats(number, edit seen) }
+        copies.restore_from(number, edit restored)
+        for (piece, contents) in reverse held.split_off(left) {
+          expected.chunk(piece, 2).copy_from(contents)
+        }
 
-        expect held.size == left
+        expect restored == expected and seen.all(flag => flag == 0)
       }
     }
 
     most_held = max(most_held, held.size)
     expect copies.capacity() <= most_held + most_held / 8
-    var origins = List<u32>()
-    copies.each_origin_from(copies.end() - held.size, (edit origin) => origins.push(origin))
-    expect origins == held.map(((origin, _)) => origin)
+    expect copies.end() - copies.first == held.size
+    for index, (piece, contents) in held {
+      slot = copies.slot_of(copies.first + index)
+      expect copies.origins[slot] == piece and copies.contents[slot].list() == contents
+    }
   }
+}
+
+test "only the earliest copy of each piece is left to restore" {
+  var copies = Copies<2>(), seen = [u8(0); 3]
+  for piece in [u32(1), 1, 2, 1, 2, 0] { copies.push([0; 6], piece) }
+  copies.cancel_repeats(1, edit seen)
+  expect copies.origins == [1, 1, 2, unneeded, unneeded, 0]
 }

@@ -35,9 +35,6 @@ RollbackError is Shown {
 // How far each count had got when a snapshot was taken. What came after undoes the later frames.
 data Mark { pieces: Int, whole_pages: Int, dirtied: Int }
 
-// Stands in for the origin of a copy that a rollback has no use for.
-const unneeded = u32.max_value()
-
 // Where a run of bytes ends.
 type End = Int where 0 <= it <= max_heap_size
 
@@ -288,36 +285,16 @@ pub fn Pages.roll_back(edit self, frame: Int) fails RollbackError {
   @close_window()
   @mark_clean()
   kept = frame - @oldest_frame + 1
-  @cancel_later_copies(@marks[kept - 1].whole_pages)
+  @whole_pages.cancel_repeats(@marks[kept - 1].whole_pages, edit @wear[..])
   for index in reverse kept - 1..@marks.size { @undo_to(@marks[index]) }
   while @marks.size > kept { @marks.pop_back() }
   @next_frame = frame + 1
 }
 
-// Only the earliest copy of a page matters, so a page that every frame wrote is restored once. The
-// pages that have a copy are left dirty, until `undo_to` reaches it.
-fn Pages.cancel_later_copies(edit self, first: Int) {
-  edit wear = @wear[..]
-  @whole_pages.each_origin_from(first, (edit page) => {
-    if replace(edit wear[page], saved_whole) != 0 { page = unneeded }
-  })
-}
-
 // Undoes the one frame that followed a mark.
 fn Pages.undo_to(edit self, mark: Mark) {
-  edit bytes = @bytes[..]
-  edit wear = @wear[..]
-  @whole_pages.pop_from(mark.whole_pages, (page, contents) => {
-    if page != unneeded {
-      bytes.chunk(page, page_size).copy_from(contents)
-      wear[page] = 0
-    }
-  })
-
-  @pieces.pop_from(mark.pieces, (piece, contents) => {
-    bytes.chunk(piece, piece_size).copy_from(contents)
-  })
-
+  @whole_pages.restore_from(mark.whole_pages, edit @bytes[..])
+  @pieces.restore_from(mark.pieces, edit @bytes[..])
   @dirtied = mark.dirtied
 }
 

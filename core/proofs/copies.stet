@@ -1,0 +1,217 @@
+// What a queue of copies holds, by the copies' numbers, whichever slots they're in.
+part of copies
+
+spec fn Copies.next<size>(self) -> Int { @number_of_slot_0 + @end_slot }
+
+spec fn Copies.slot<size>(self, number: Int) -> Int {
+  number - @number_of_slot_0 + if number < @number_of_slot_0 { @origins.size } else { 0 }
+}
+
+spec fn Copies.origin<size>(self, number: Int) -> Int { @origins.get(@slot(number)) else unneeded }
+
+spec fn Copies.saved<size>(self, number: Int) -> [u8; size] {
+  @contents.get(@slot(number)) else [0; size]
+}
+
+// What a copy has for the heap's byte `at`, if it covers that.
+spec fn Copies.byte<size>(self, number: Int, at: Int) -> u8? {
+  if 0 <= at < max_heap_size and @origin(number) == at / size {
+    @saved(number)[at % size]
+  } else {
+    none
+  }
+}
+
+// What the earliest of the copies in from..to that covers the heap's byte `at` has for it.
+pub spec fn Copies.earliest<size>(self, from: Int, to: Int, at: Int) -> u8? {
+  decreases to - from
+
+  if from >= to { none } else { @byte(from, at) else @earliest(from + 1, to, at) }
+}
+
+// Whether one of the copies in from..to is of this piece.
+spec fn Copies.has<size>(self, from: Int, to: Int, piece: Int) -> Bool {
+  any n in from..to { @origin(n) == piece }
+}
+
+spec fn Copies.same_copies<size>(self, other: Copies<size>, from: Int, to: Int) -> Bool {
+  (every n in from..to { @origin(n) == other.origin(n) })
+    and every n in from..to { @saved(n) == other.saved(n) }
+}
+
+spec fn Copies.keeps<size>(self, before: Copies<size>) -> Bool {
+  @first == before.first and @same_copies(before, @first, before.next())
+}
+
+spec fn is_copy(saved: [u8], heap: [u8], at: Int) -> Bool {
+  0 <= at and at + saved.size <= heap.size and saved == heap[at..at + saved.size]
+}
+
+// It's `before`, with a copy added of each of the heap's pieces in from..to.
+pub spec fn Copies.adds<size>(self, before: Copies<size>, heap: [u8], from: Int, to: Int) -> Bool {
+  from <= to
+    and @next() == before.next() + to - from
+    and @keeps(before)
+    and every n in before.next()..@next() {
+      @origin(n) == from + n - before.next() and is_copy(@saved(n), heap, @origin(n) * size)
+    }
+}
+
+// Any run of the copies in low..high restores the same bytes in both.
+pub spec fn Copies.agrees_with<size>(self, other: Copies<size>, low: Int, high: Int) -> Bool {
+  every from in low..=high {
+    every to in from..=high {
+      every at in 0..max_heap_size { @earliest(from, to, at) == other.earliest(from, to, at) }
+    }
+  }
+}
+
+// The same, from `low` on, except for bytes that a copy between `low` and the run covers too.
+pub spec fn Copies.has_earliest_of<size>(self, other: Copies<size>, low: Int) -> Bool {
+  every from in low..=@next() {
+    every to in from..=@next() {
+      every at in 0..max_heap_size {
+        other.earliest(low, from, at) is not none
+          or @earliest(from, to, at) == other.earliest(from, to, at)
+      }
+    }
+  }
+}
+
+pub proof fn runs_join<size>(copies: Copies<size>, from: Int, middle: Int, to: Int, at: Int) {
+  require from <= middle <= to
+  decreases middle - from
+  claim copies.earliest(from, to, at)
+    == (copies.earliest(from, middle, at) else copies.earliest(middle, to, at))
+
+  if from < middle { runs_join(copies, from + 1, middle, to, at) }
+}
+
+proof fn same_run<size>(a: Copies<size>, b: Copies<size>, from: Int, to: Int, at: Int) {
+  require a.same_copies(b, from, to)
+  decreases to - from
+  claim a.earliest(from, to, at) == b.earliest(from, to, at)
+
+  if from < to {
+    prove a.origin(from) == b.origin(from) and a.saved(from) == b.saved(from)
+    same_run(a, b, from + 1, to, at)
+  }
+}
+
+proof fn same_copies_agree<size>(a: Copies<size>, b: Copies<size>, low: Int, high: Int) {
+  require a.same_copies(b, low, high)
+  claim a.agrees_with(b, low, high)
+
+  prove every from in low..=high {
+    every to in from..=high {
+      every at in 0..max_heap_size { a.earliest(from, to, at) == b.earliest(from, to, at) }
+    }
+  } by {
+    same_run(a, b, from, to, at)
+  }
+}
+
+// New copies cover just their own pieces, and only count where no earlier copy does.
+pub proof fn adding<size>(
+  after: Copies<size>,
+  before: Copies<size>,
+  heap: [u8],
+  from: Int,
+  to: Int,
+) {
+  require after.adds(before, heap, from, to), heap.size <= max_heap_size
+  claim after.first == before.first and after.end() >= before.end()
+  claim after.agrees_with(before, before.first, before.end())
+  claim every start in before.first..=before.end() {
+    every at in 0..heap.size {
+      after.earliest(start, after.end(), at)
+        == (before.earliest(start, before.end(), at)
+          else if from <= at / size < to { some(heap[at]) } else { none })
+    }
+  } by {
+    runs_join(after, start, before.end(), after.end(), at)
+    same_run(after, before, start, before.end(), at)
+    added_run(after, before, heap, from, to, before.end(), at)
+  }
+
+  same_copies_agree(after, before, before.first, before.end())
+}
+
+proof fn added_run<size>(
+  after: Copies<size>,
+  before: Copies<size>,
+  heap: [u8],
+  from: Int,
+  to: Int,
+  n: Int,
+  at: Int,
+) {
+  require after.adds(before, heap, from, to), 0 <= at < heap.size <= max_heap_size
+  require before.next() <= n <= after.next()
+  decreases after.next() - n
+  claim after.earliest(n, after.next(), at)
+    == if from + n - before.next() <= at / size < to { some(heap[at]) } else { none }
+
+  if n < after.next() {
+    prove after.origin(n) == from + n - before.next()
+      and is_copy(after.saved(n), heap, after.origin(n) * size)
+    prove if after.origin(n) == at / size { after.saved(n)[at % size] == heap[at] }
+    added_run(after, before, heap, from, to, n + 1, at)
+  }
+}
+
+proof fn is_covered<size>(copies: Copies<size>, from: Int, to: Int, at: Int) {
+  require 0 <= at < max_heap_size, copies.has(from, to, at / size)
+  decreases to - from
+  claim copies.earliest(from, to, at) is not none
+
+  if copies.origin(from) != at / size { is_covered(copies, from + 1, to, at) }
+}
+
+// Each copy from `low` on is as it was, or else was canceled and has an earlier one like it.
+spec fn Copies.cancels<size>(self, before: Copies<size>, low: Int) -> Bool {
+  every n in low..@next() {
+    @saved(n) == before.saved(n)
+      and (@origin(n) == before.origin(n)
+        or @origin(n) == unneeded and before.has(low, n, before.origin(n)))
+  }
+}
+
+proof fn only_repeats_canceled<size>(after: Copies<size>, before: Copies<size>, low: Int) {
+  require after.cancels(before, low)
+  claim after.has_earliest_of(before, low)
+
+  prove every from in low..=after.next() {
+    every to in from..=after.next() {
+      every at in 0..max_heap_size {
+        before.earliest(low, from, at) is not none
+          or after.earliest(from, to, at) == before.earliest(from, to, at)
+      }
+    }
+  } by {
+    canceled_run(after, before, low, from, to, at)
+  }
+}
+
+proof fn canceled_run<size>(
+  after: Copies<size>,
+  before: Copies<size>,
+  low: Int,
+  from: Int,
+  to: Int,
+  at: Int,
+) {
+  require after.cancels(before, low), low <= from <= to <= after.next(), 0 <= at < max_heap_size
+  require before.earliest(low, from, at) is none
+  decreases to - from
+  claim after.earliest(from, to, at) == before.earliest(from, to, at)
+
+  if from < to {
+    if before.has(low, from, at / size) { is_covered(before, low, from, at) }
+    prove after.byte(from, at) == before.byte(from, at)
+    if before.byte(from, at) is none {
+      runs_join(before, low, from, from + 1, at)
+      canceled_run(after, before, low, from + 1, to, at)
+    }
+  }
+}
