@@ -59,9 +59,30 @@ fn Block.header(self) -> Int { @position - header_size }
 inline fn block_with_header(at: Int) -> Block { Block { position: at + header_size } }
 
 pub type Arena { pages: Pages }
+  // proved.stet says the same of `edit_bytes`, whatever is written to the bytes that it lends.
+  claim every pub method except [edit_bytes] {
+    if (old self).is_valid() { @is_valid() }
+  }
+  claim every pub method except [edit_bytes, snapshot, roll_back] { @has_frames_of(old self) }
+
+// For proofs. This is true of a new arena, and no call makes it false.
+pub spec fn Arena.is_valid(self) -> Bool { @pages.is_valid() }
+
+// For proofs: what `bytes()` was at the snapshot of a frame that can be restored.
+pub spec fn Arena.bytes_at(self, frame: Int) -> [u8] {
+  @pages.frames.get(frame - @pages.oldest_frame) else []
+}
+
+pub spec fn Arena.has_frames_of(self, other: Arena) -> Bool {
+  @pages.frames == other.pages.frames
+    and @pages.oldest_frame == other.pages.oldest_frame
+    and @pages.history == other.pages.history
+}
 
 // Makes an empty arena with no snapshots. Its size is rounded up to whole pages, and never changes.
 pub fn Arena.new(size: HeapSize, history: History) -> Arena {
+  claim result.is_valid() and result.oldest_frame() == 0 and result.next_frame() == 0
+
   var heap = Pages(List.filled(size.round_up(page_size), u8(0)), history, 0)
   allocator.format(edit heap)
   Arena { pages: heap }
@@ -71,7 +92,10 @@ pub fn Arena.new(size: HeapSize, history: History) -> Arena {
 // good here too, but its snapshots aren't copied. The first snapshot here is `next_frame`.
 pub fn Arena.from_bytes(bytes: [u8], history: History, next_frame: Size = 0) -> Arena
     fails LoadError {
-  claim if succeeds { result.bytes() == bytes and result.history() == history }
+  claim if succeeds {
+    result.is_valid() and result.bytes() == bytes and result.history() == history
+  }
+
   claim if succeeds {
     result.oldest_frame() == next_frame and result.next_frame() == next_frame
   }
@@ -90,6 +114,8 @@ pub fn Arena.snapshot(edit self) -> Int {
   claim result == (old self).next_frame() and @next_frame() == result + 1
   claim @oldest_frame() == max((old self).oldest_frame(), @next_frame() - @history())
   claim @bytes() == (old self).bytes() and @history() == (old self).history()
+  claim @bytes_at(result) == @bytes()
+  claim every frame in @oldest_frame()..result { @bytes_at(frame) == (old self).bytes_at(frame) }
 
   @pages.snapshot()
 }
@@ -100,6 +126,10 @@ pub fn Arena.roll_back(edit self, frame: Int) fails RollbackError {
   claim succeeds == ((old self).oldest_frame() <= frame < (old self).next_frame())
   claim if fails { identical(self, old self) } else { @next_frame() == frame + 1 }
   claim @oldest_frame() == (old self).oldest_frame() and @history() == (old self).history()
+  claim if succeeds and (old self).is_valid() { @bytes() == (old self).bytes_at(frame) }
+  claim every kept in @oldest_frame()..@next_frame() {
+    @bytes_at(kept) == (old self).bytes_at(kept)
+  }
 
   @pages.roll_back(frame)
 }

@@ -113,7 +113,7 @@ test "a call that fails changes nothing" {
   arena.set_link(block, 0, block)
   frame = arena.snapshot()
 
-  before = copy arena
+  before = copy arena.bytes()
   expect arena.set_root(freed) fails :not_live
   expect arena.set_link(block, 0, freed) fails :not_live
   expect arena.set_link(block, 5, none) fails :out_of_bounds
@@ -125,7 +125,8 @@ test "a call that fails changes nothing" {
   expect arena.free(freed) fails :not_live
   expect arena.roll_back(frame - 1) fails :too_old
   expect arena.roll_back(frame + 1) fails :not_saved
-  expect arena == before and arena.root() == block
+  expect arena.bytes() == before and arena.root() == block and arena.saved_pages() == 0
+  expect arena.oldest_frame() == frame and arena.next_frame() == frame + 1
 }
 
 test "a block from a larger arena is refused" {

@@ -16,7 +16,7 @@ part validation
 
 import ./bins { Bin, Span, bin_count, bin_of, granule }
 import ./links { Position, max_heap_size }
-import ./pages { Pages, page_size, piece_size }
+import ./pages { Pages, page_size, piece_size, same_outside }
 
 const signature: u32 = 0x314b_4252  // "RBK1"
 const heap_size_at = 4
@@ -39,6 +39,8 @@ const cache_line = 64
 
 // Lays out an empty heap in bytes that are all 0.
 pub fn format(edit pages: Pages) {
+  claim pages.can_undo(old pages)
+
   size = pages.bytes.size
   start = blocks_start(size)
   set_top_word(edit pages, 0, signature)
@@ -50,6 +52,7 @@ pub fn format(edit pages: Pages) {
 // Returns the position of a new block whose contents are `size` zeros, or none if no gap fits it.
 pub fn allocate(edit pages: Pages, size: Size) -> Int? {
   claim if result is none { identical(pages, old pages) }
+  claim pages.can_undo(old pages)
 
   span = span_for(size)
   room = free_bytes(pages.bytes)
@@ -64,9 +67,7 @@ pub fn allocate(edit pages: Pages, size: Size) -> Int? {
     set_gap_before(edit pages, at + span, 0)
   }
 
-  edit block = pages.writable(at, header_size + size)
-  block.fill(0)
-  block.store_le32(0, u32(size))
+  write_block(edit pages, at, size)
   flip_live_bit(edit pages, at)
   at
 }
@@ -74,6 +75,7 @@ pub fn allocate(edit pages: Pages, size: Size) -> Int? {
 // Turns a live block into a gap, merged with any gap on either side.
 pub fn free(edit pages: Pages, at: Position) {
   require is_live(pages.bytes, at)
+  claim pages.can_undo(old pages)
 
   span = span_for(block_size(pages.bytes, at))
   start = at - word(pages.bytes, at + gap_before)
@@ -150,16 +152,14 @@ inline fn next_bin_in_use(bytes: [u8], bin: Bin) -> Bin? {
 }
 
 inline fn add_gap(edit pages: Pages, at: Position, span: Span) {
+  claim pages.can_undo(old pages)
+
   bin = bin_of(span)
   next = links.follow(pages.bytes, first_gap_at(bin))
-  edit header = pages.writable_piece(at)
-  header.store_le32(0, u32(span))
-  header.store_le32(previous_gap, 0)
+  write_gap(edit pages, at, span, next)
   if next is some(gap) {
-    header.store_le32(next_gap, links.encode(at + next_gap, gap))
     set_gap_link(edit pages, gap, previous_gap, at)
   } else {
-    header.store_le32(next_gap, 0)
     flip_bin_bit(edit pages, bin)
   }
 
@@ -170,6 +170,7 @@ inline fn add_gap(edit pages: Pages, at: Position, span: Span) {
 // Takes a gap out of its bin, and returns its span.
 inline fn remove_gap(edit pages: Pages, at: Position) -> Span {
   require at + granule <= pages.bytes.size
+  claim pages.can_undo(old pages)
 
   span: Span = word(pages.bytes, at)
   next = links.follow(pages.bytes, at + next_gap)
@@ -186,7 +187,29 @@ inline fn remove_gap(edit pages: Pages, at: Position) -> Span {
   span
 }
 
+inline fn write_block(edit pages: Pages, at: Position, size: Size) {
+  claim pages.can_undo(old pages)
+  claim same_outside(old pages.bytes, pages.bytes, at, at + header_size + size)
+
+  edit block = pages.writable(at, header_size + size)
+  block.fill(0)
+  block.store_le32(0, u32(size))
+}
+
+inline fn write_gap(edit pages: Pages, at: Position, span: Span, next: Int?) {
+  claim pages.can_undo(old pages)
+  claim same_outside(old pages.bytes, pages.bytes, at, at + granule)
+
+  edit header = pages.writable_piece(at)
+  header.store_le32(0, u32(span))
+  header.store_le32(next_gap, links.encode(at + next_gap, next))
+  header.store_le32(previous_gap, 0)
+}
+
 inline fn set_gap_link(edit pages: Pages, gap: Int, field: Int, target: Int?) {
+  claim pages.can_undo(old pages)
+  claim same_outside(old pages.bytes, pages.bytes, gap + field, gap + field + 4)
+
   pages.writable_piece(gap).store_le32(field, links.encode(gap + field, target))
 }
 
@@ -196,15 +219,24 @@ inline fn set_first_gap(edit pages: Pages, bin: Bin, gap: Int?) {
 
 // Tells the block at `at`, unless the heap ends there, how long the gap before it is.
 inline fn set_gap_before(edit pages: Pages, at: Int, span: Int) {
+  claim pages.can_undo(old pages)
+  claim same_outside(old pages.bytes, pages.bytes, at + gap_before, at + gap_before + 4)
+
   if at < pages.bytes.size { pages.writable_piece(at).store_le32(gap_before, u32(span)) }
 }
 
 // Sets one of the words that come before the live bits.
 inline fn set_top_word(edit pages: Pages, at: Int, value: u32) {
+  claim pages.can_undo(old pages)
+  claim same_outside(old pages.bytes, pages.bytes, at, at + 4)
+
   pages.writable_first_page().store_le32(at, value)
 }
 
 inline fn flip_live_bit(edit pages: Pages, at: Position) {
+  claim pages.can_undo(old pages)
+  claim same_outside(old pages.bytes, pages.bytes, live_word(at), live_word(at) + 4)
+
   within = live_word(at) % piece_size
   edit bits = pages.writable_piece(live_word(at) - within)
   bits.store_le32(within, bits.load_le32(within) ^ (u32(1) << (at / granule % 32)))

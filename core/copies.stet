@@ -47,7 +47,7 @@ pub inline fn Copies.push<size>(edit self, heap: [u8], piece: u32) {
 
   spec before = self
   while @end_slot == @free_until {
-    invariant @end() == before.end() and @keeps(before)
+    invariant @next() == before.next() and @keeps(before)
 
     @make_room()
   }
@@ -93,7 +93,7 @@ pub inline fn Copies.push_run<size>(edit self, heap: [u8], from: u32, to: u32) {
 
 // This is seldom needed, and `simd` keeps it from being inlined into every `push`.
 simd fn Copies.make_room<size>(edit self) {
-  claim @end() == (old self).end() and @keeps(old self)
+  claim @next() == (old self).next() and @keeps(old self)
 
   if @end() - @first == @origins.size {
     // The new slots go between the newest copy and the oldest.
@@ -112,8 +112,8 @@ simd fn Copies.make_room<size>(edit self) {
 }
 
 pub fn Copies.drop_before<size>(edit self, number: Int) {
-  proved require @first <= number <= @end()
-  claim @first == number and @end() == (old self).end() and @agrees_with(old self, number, @end())
+  require @first <= number <= @end()
+  claim @is_end_of(old self, number)
 
   spec before = self
   @first = number
@@ -123,15 +123,17 @@ pub fn Copies.drop_before<size>(edit self, number: Int) {
 // Of the copies from `number` on, keeps just the earliest of each piece, so that a piece which
 // every frame wrote is restored once. `seen` is scratch space, with a 0 for each piece of the heap.
 pub fn Copies.cancel_repeats<size>(edit self, number: Int, edit seen: [u8]) {
-  proved require @first <= number <= @end(), every flag in seen { flag == 0 }
+  require @first <= number <= @end()
+  proved require every flag in seen { flag == 0 }
   claim every flag in seen { flag == 0 }
-  claim @first == old @first and @end() == (old self).end() and @has_earliest_of(old self, number)
+  claim @first == old @first and @next() == (old self).next() and @has_earliest_of(old self, number)
+  claim @agrees_with(old self, @first, number)
 
   spec before = self
   end = @end()
   for each_copy in number..end {
     invariant @origins.size == before.origins.size
-    invariant every n in each_copy..end { @origin(n) == before.origin(n) }
+    invariant every n in @first..end { number <= n < each_copy or @origin(n) == before.origin(n) }
     invariant every n in number..each_copy {
       @origin(n) == before.origin(n)
         or @origin(n) == unneeded and before.has(number, n, before.origin(n))
@@ -146,7 +148,7 @@ pub fn Copies.cancel_repeats<size>(edit self, number: Int, edit seen: [u8]) {
     spec previous = self
     if replace(edit seen[@origins[slot]], 1) != 0 { @origins[slot] = unneeded }
     prove @origins[slot] == @origin(each_copy)
-    prove every n in number..end { n == each_copy or @origin(n) == previous.origin(n) }
+    prove every n in @first..end { n == each_copy or @origin(n) == previous.origin(n) }
   }
 
   for each_copy in number..end {
@@ -157,17 +159,19 @@ pub fn Copies.cancel_repeats<size>(edit self, number: Int, edit seen: [u8]) {
     if piece < seen.size { seen[piece] = 0 }
   }
 
+  proof same_copies_agree(self, before, @first, number)
   proof only_repeats_canceled(self, before, number)
 }
 
 // Takes off the copies from `number` on, and puts each back in the heap, newest first.
 pub inline fn Copies.restore_from<size>(edit self, number: Int, edit heap: [u8]) {
-  proved require @first <= number <= @end(), heap.size <= max_heap_size
+  require @first <= number <= @end()
+  proved require heap.size <= max_heap_size
   claim every at in 0..heap.size {
-    heap[at] == ((old self).earliest(number, (old self).end(), at) else (old heap)[at])
+    heap[at] == ((old self).earliest(number, (old self).next(), at) else (old heap)[at])
   }
 
-  claim @first == old @first and @end() == number and @agrees_with(old self, @first, number)
+  claim @is_start_of(old self, number)
 
   spec before = self
   spec written = heap

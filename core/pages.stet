@@ -6,6 +6,8 @@
 //
 // Most dirty pages have only a few bytes written, so a write saves just the pieces that it covers.
 // Each also adds to its page's wear, and a page that's worn out is saved whole, once for the frame.
+part proofs/pages
+
 import ./copies { Copies }
 import ./links { Position, max_heap_size }
 
@@ -55,6 +57,9 @@ const closed = Window { key: 0, start: 0, word_starts: 5 }
 // The keys of two regions are far apart, so one comparison tests both the region and the offset.
 inline fn key_of(region: Region, offset: Position) -> u64 { u64((region << 32) + offset) }
 
+// The first `count` of these are the pages that were written since the newest snapshot.
+data DirtyList { pages: List<u32>, count: Size = 0 }
+
 pub type Pages {
   pub readonly bytes: List<u8>,
   window: Window = closed,
@@ -64,11 +69,9 @@ pub type Pages {
   pieces: Copies<piece_size> = Copies(),
   whole_pages: Copies<page_size> = Copies(),
 
-  // The first `dirty_count` of these are the pages that were written since the newest snapshot.
-  dirty_pages: List<u32>,
-  dirty_count: Size = 0,
+  dirty: DirtyList,
 
-  // The sum of that count over all the frames before.
+  // The sum of its count over all the frames before.
   dirtied: Int = 0,
 
   // There's a mark for each frame that can be restored.
@@ -76,26 +79,56 @@ pub type Pages {
   pub readonly history: History,
   pub readonly oldest_frame: Int,
   pub readonly next_frame: Int,
+
+  // For proofs: all the bytes, as they were when each mark was made.
+  pub readonly frames: ProofOnly<List<List<u8>>> = proof_only([]),
 }
   where page_size <= bytes.size <= max_heap_size
     and bytes.size == wear.size * page_size
     and window.start + window.word_starts + 3 <= bytes.size
   claim 0 <= @oldest_frame and @next_frame - @oldest_frame == @marks.size <= @history
+  claim @frames.size == @marks.size
+  // Writing in the window needs nothing more to be saved.
+  claim @window == closed or @window.is_in_saved_page(@wear)
+  claim @dirty.count <= @dirty.pages.size and (@marks.is_empty() or @dirty.has_all(@wear))
+
+// Every byte of every frame can be restored. This isn't a claim on the type, since each program
+// that edits lent bytes would then have to prove it.
+pub spec fn Pages.is_valid(self) -> Bool {
+  opaque
+
+  @marks.is_empty() or @ring().is_valid(@wear) and @ring().covers_changes_in(@bytes)
+}
+
+// All that was written since `before` can be undone.
+pub spec fn Pages.can_undo(self, before: Pages) -> Bool {
+  @frames == before.frames and (@is_valid() or not before.is_valid())
+}
 
 pub fn Pages.new(take bytes: List<u8>, history: History, first_frame: Size) -> Pages {
   require bytes.size % page_size == 0
+  claim result.bytes == bytes
+    and result.frames.is_empty()
+    and result.has_no_window()
+    and result.is_valid()
   claim result.history == history
   claim result.oldest_frame == first_frame and result.next_frame == first_frame
 
   // Until the first snapshot there's nothing to go back to, so no page needs saving.
   wear = List.filled(bytes.size / page_size, saved_whole)
-  dirty_pages = List.filled(wear.size + 1, u32(0))
-  Pages { bytes, wear, dirty_pages, history, oldest_frame: first_frame, next_frame: first_frame }
+  dirty = DirtyList { pages: List.filled(wear.size + 1, u32(0)) }
+  Pages { bytes, wear, dirty, history, oldest_frame: first_frame, next_frame: first_frame }
 }
 
 // The number of pages that the snapshots hold, in whole or in part, between them.
 pub fn Pages.saved_pages(self) -> Int {
-  @dirty_count + @dirtied - (@marks.first()?.dirtied else @dirtied)
+  @dirty.count + @dirtied - (@marks.first()?.dirtied else @dirtied)
+}
+
+// No byte has changed, apart from any in from..to.
+pub spec fn same_outside(before: [u8], after: [u8], from: Int, to: Int) -> Bool {
+  after.size == before.size
+    and every at in 0..after.size { from <= at < to or after[at] == before[at] }
 }
 
 // Lends `size` bytes for writing, once they have been saved.
@@ -114,6 +147,9 @@ pub inline fn Pages.writable(edit self, at: Size, size: Size) -> edit [u8] {
 }
 
 pub inline fn Pages.store32(edit self, at: Size, value: u32) {
+  claim @bytes.le32(at) == value and same_outside(old @bytes, @bytes, at, at + 4)
+  claim @can_undo(old self)
+
   @writable(at, 4).store_le32(0, value)
 }
 
@@ -187,6 +223,7 @@ pub fn Pages.close_window(edit self) { @window = closed }
 // helpers around it still are, without which a match takes 1.5 times as long.
 simd fn Pages.save_field(edit self, at: Position, size: FieldSize) {
   require at + size <= @bytes.size
+  claim @has_saved(old self, at, at + size)
 
   page = at / page_size
   if at % piece_size + size > piece_size {
@@ -201,50 +238,62 @@ simd fn Pages.save_field(edit self, at: Position, size: FieldSize) {
 
 inline fn Pages.save_piece(edit self, at: Position, cost: u8) {
   require at < @bytes.size, cost <= max_wear
+  claim @has_saved(old self, at - at % piece_size, at - at % piece_size + piece_size)
 
   page = at / page_size
   wear = @wear[page]
   if wear <= max_wear - cost {
-    @set_wear(page, wear, wear + cost)
-    @pieces.push(@bytes, u32(at / piece_size))
+    spec before = self
+    @dirty.set_wear(edit @wear[..], page, wear, wear + cost)
+    piece = u32(at / piece_size)
+    @pieces.push(@bytes, piece)
+    spec after = Ring { ..before.ring(), pieces: @pieces }
+    proof pieces_added(before.ring(), before.wear, after, @wear, @bytes, piece, piece + 1)
   } else if wear != saved_whole {
     @save_page(page)
   }
 }
 
-// Whether a page was clean is hard to predict, so it's always put in the list's next place, and
-// then counted or not.
-inline fn Pages.set_wear(edit self, page: Size, before: u8, wear: u8) {
-  require page < @wear.size
-
-  @dirty_pages[@dirty_count] = u32(page)
-  @dirty_count += Int(before == 0)
-  @wear[page] = wear
-}
-
 fn Pages.save_range(edit self, from: Position, to: End, extra_wear: u8) {
   require from < to <= @bytes.size
+  claim @has_saved(old self, from, to)
 
-  for page in from / page_size..=(to - 1) / page_size {
+  spec before = self
+  for page in from / page_size..(to - 1) / page_size + 1 {
+    invariant @has_saved(before, from, min(to, page * page_size))
+
     wear = @wear[page]
     if wear == saved_whole { continue }
     first = max(from, page * page_size) / piece_size
     end = (min(to, (page + 1) * page_size) + piece_size - 1) / piece_size
     worn = Int(wear) + end - first + extra_wear
-    if worn > max_wear {
-      @save_page(page)
-    } else {
-      @set_wear(page, wear, u8(worn))
-      @pieces.push_run(@bytes, u32(first), u32(end))
-    }
+    if worn > max_wear { @save_page(page) } else { @save_run(page, u32(first), u32(end), u8(worn)) }
   }
+}
+
+// Saves the pieces in first..end, which are all in one page.
+inline fn Pages.save_run(edit self, page: Size, first: u32, end: u32, worn: u8) {
+  require page < @wear.size
+  proved require @wear[page] != saved_whole, worn != saved_whole
+  proved require page * page_size <= first * piece_size, end * piece_size <= (page + 1) * page_size
+  claim @has_saved(old self, first * piece_size, end * piece_size)
+
+  spec before = self
+  @dirty.set_wear(edit @wear[..], page, @wear[page], worn)
+  @pieces.push_run(@bytes, first, end)
+  spec after = Ring { ..before.ring(), pieces: @pieces }
+  proof pieces_added(before.ring(), before.wear, after, @wear, @bytes, first, end)
 }
 
 fn Pages.save_page(edit self, page: Size) {
   require page < @wear.size
+  claim @has_saved(old self, page * page_size, (page + 1) * page_size)
 
-  @set_wear(page, @wear[page], saved_whole)
+  spec before = self
+  @dirty.set_wear(edit @wear[..], page, @wear[page], saved_whole)
   @whole_pages.push(@bytes, u32(page))
+  spec after = Ring { ..before.ring(), whole_pages: @whole_pages }
+  proof page_added(before.ring(), before.wear, after, @wear, @bytes, page)
 }
 
 // Saves the bytes as they are now, and returns the frame's number. If the ring is full, the oldest
@@ -253,9 +302,12 @@ pub fn Pages.snapshot(edit self) -> Int {
   claim result == old @next_frame and @next_frame == result + 1
   claim @oldest_frame == max(old @oldest_frame, @next_frame - @history)
   claim @bytes == old @bytes and @history == old @history
+  claim @frames == (old @frames)[@oldest_frame - old @oldest_frame..] + [@bytes]
+  claim @has_no_window() and if (old self).is_valid() { @is_valid() }
 
   @close_window()
-  if @marks.is_empty() { @wear.fill(0) } else { @mark_clean() }
+  spec before = self
+  if @marks.is_empty() { @wear.fill(0) } else { @dirtied += @dirty.clean(edit @wear[..]) }
   if @marks.size == @history {
     @marks.pop_front()
     @oldest_frame += 1
@@ -268,8 +320,15 @@ pub fn Pages.snapshot(edit self) -> Int {
   })
 
   @next_frame += 1
+  spec forgotten = @oldest_frame - before.oldest_frame
+  @frames = proof_only(@frames[forgotten..] + [@bytes])
   @pieces.drop_before(@marks[0].pieces)
   @whole_pages.drop_before(@marks[0].whole_pages)
+  spec after = ring_of(@pieces, @whole_pages, @marks, @frames)
+  proof if before.is_valid() {
+    frame_added(before.ring(), before.wear, after, @wear, @bytes, forgotten)
+  }
+
   @next_frame - 1
 }
 
@@ -278,30 +337,87 @@ pub fn Pages.roll_back(edit self, frame: Int) fails RollbackError {
   claim fails == not (old @oldest_frame <= frame < old @next_frame)
   claim if fails { identical(self, old self) } else { @next_frame == frame + 1 }
   claim @oldest_frame == old @oldest_frame and @history == old @history
+  claim if succeeds {
+    @frames == (old @frames)[..=frame - @oldest_frame] and @has_no_window()
+  }
+
+  claim if succeeds and (old self).is_valid() {
+    @is_valid() and @bytes == (old @frames)[frame - @oldest_frame]
+  }
 
   if frame < @oldest_frame { fail :too_old }
   if frame >= @next_frame { fail :not_saved }
 
   @close_window()
-  @mark_clean()
-  kept = frame - @oldest_frame + 1
-  @whole_pages.cancel_repeats(@marks[kept - 1].whole_pages, edit @wear[..])
-  for index in reverse kept - 1..@marks.size { @undo_to(@marks[index]) }
-  while @marks.size > kept { @marks.pop_back() }
+  spec before = self
+  spec ring = @ring()
+  _ = @dirty.clean(edit @wear[..])
+  target = frame - @oldest_frame
+  @whole_pages.cancel_repeats(@marks[target].whole_pages, edit @wear[..])
+  spec thinned = @whole_pages
+  for index in reverse target..@marks.size {
+    invariant @bytes.size == before.bytes.size
+    invariant @pieces.is_start_of(ring.pieces, ring.first_piece(index))
+    invariant @whole_pages.is_start_of(thinned, ring.first_page(index))
+    invariant if before.is_valid() { ring.is_undone_to(index, target, before.bytes, @bytes) }
+
+    spec later = @bytes
+    mark = @marks[index]
+    prove mark.pieces == ring.first_piece(index) and mark.whole_pages == ring.first_page(index)
+    @whole_pages.restore_from(mark.whole_pages, edit @bytes[..])
+    @pieces.restore_from(mark.pieces, edit @bytes[..])
+    proof if before.is_valid() {
+      frame_undone(ring, before.wear, before.bytes, thinned, target, index, later, @bytes)
+    }
+  }
+
+  @dirtied = @marks[target].dirtied
+  while @marks.size > target + 1 {
+    invariant target < @marks.size <= ring.marks.size
+      and @marks.items() == ring.marks[..@marks.size]
+
+    @marks.pop_back()
+  }
+
   @next_frame = frame + 1
+  @frames = proof_only(@frames[..=target])
+  spec after = ring_of(@pieces, @whole_pages, @marks, @frames)
+  proof if before.is_valid() {
+    marks_are_in_order(ring, before.wear)
+    frames_dropped(ring, before.wear, after, @wear, target)
+    prove @bytes == ring.frames[target]
+  }
 }
 
-// Undoes the one frame that followed a mark.
-fn Pages.undo_to(edit self, mark: Mark) {
-  @whole_pages.restore_from(mark.whole_pages, edit @bytes[..])
-  @pieces.restore_from(mark.pieces, edit @bytes[..])
-  @dirtied = mark.dirtied
+// Whether a page was clean is hard to predict, so it's always put in the list's next place, and
+// then counted or not.
+inline fn DirtyList.set_wear(edit self, edit wear: [u8], page: Size, before: u8, after: u8) {
+  require page < wear.size
+  proved require before == wear[page]
+  claim wear == (old wear).with_item_at(page, after)
+  claim if (old self).has_all(old wear) { @has_all(wear) }
+
+  spec listed = self
+  @pages[@count] = u32(page)
+  @count += Int(before == 0)
+  wear[page] = after
+  prove @pages[..@count]
+    == listed.pages[..listed.count] + if before == 0 { [u32(page)] } else { [] }
 }
 
-// Cleans the pages that were written since the newest snapshot.
-fn Pages.mark_clean(edit self) {
-  edit wear = @wear[..]
-  for page in @dirty_pages[..@dirty_count] { wear[page] = 0 }
-  @dirtied += @dirty_count
-  @dirty_count = 0
+// Cleans the pages in the list, and returns how many there were.
+fn DirtyList.clean(edit self, edit wear: [u8]) -> Size {
+  claim if (old self).has_all(old wear) {
+    every level in wear { level == 0 }
+  }
+
+  spec before = wear
+  for done, page in @pages[..@count] {
+    invariant every other in 0..wear.size { wear[other] == 0 or wear[other] == before[other] }
+    invariant every cleaned in @pages[..done] { wear.get(cleaned) == 0 }
+
+    wear[page] = 0
+  }
+
+  replace(edit @count, 0)
 }

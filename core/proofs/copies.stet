@@ -1,7 +1,8 @@
 // What a queue of copies holds, by the copies' numbers, whichever slots they're in.
 part of copies
 
-spec fn Copies.next<size>(self) -> Int { @number_of_slot_0 + @end_slot }
+// The same as `end()`, in a proof's exact arithmetic.
+pub spec fn Copies.next<size>(self) -> Int { @number_of_slot_0 + @end_slot }
 
 spec fn Copies.slot<size>(self, number: Int) -> Int {
   number - @number_of_slot_0 + if number < @number_of_slot_0 { @origins.size } else { 0 }
@@ -78,6 +79,16 @@ pub spec fn Copies.has_earliest_of<size>(self, other: Copies<size>, low: Int) ->
   }
 }
 
+// It's `whole` without the copies from `end` on.
+pub spec fn Copies.is_start_of<size>(self, whole: Copies<size>, end: Int) -> Bool {
+  @first == whole.first and @next() == end and @agrees_with(whole, @first, end)
+}
+
+// It's `whole` without the copies before `first`.
+pub spec fn Copies.is_end_of<size>(self, whole: Copies<size>, first: Int) -> Bool {
+  @first == first and @next() == whole.next() and @agrees_with(whole, first, @next())
+}
+
 pub proof fn runs_join<size>(copies: Copies<size>, from: Int, middle: Int, to: Int, at: Int) {
   require from <= middle <= to
   decreases middle - from
@@ -120,21 +131,21 @@ pub proof fn adding<size>(
   to: Int,
 ) {
   require after.adds(before, heap, from, to), heap.size <= max_heap_size
-  claim after.first == before.first and after.end() >= before.end()
-  claim after.agrees_with(before, before.first, before.end())
-  claim every start in before.first..=before.end() {
+  claim after.first == before.first and after.next() >= before.next()
+  claim after.agrees_with(before, before.first, before.next())
+  claim every start in before.first..=before.next() {
     every at in 0..heap.size {
-      after.earliest(start, after.end(), at)
-        == (before.earliest(start, before.end(), at)
+      after.earliest(start, after.next(), at)
+        == (before.earliest(start, before.next(), at)
           else if from <= at / size < to { some(heap[at]) } else { none })
     }
   } by {
-    runs_join(after, start, before.end(), after.end(), at)
-    same_run(after, before, start, before.end(), at)
-    added_run(after, before, heap, from, to, before.end(), at)
+    runs_join(after, start, before.next(), after.next(), at)
+    same_run(after, before, start, before.next(), at)
+    added_run(after, before, heap, from, to, before.next(), at)
   }
 
-  same_copies_agree(after, before, before.first, before.end())
+  same_copies_agree(after, before, before.first, before.next())
 }
 
 proof fn added_run<size>(
