@@ -12,7 +12,7 @@
 //
 // A live block has its size, the span of the gap just before it or 0, and then its contents. A gap
 // has its span, an unused word, and links to the next and the previous gap in its bin.
-part validation
+part validation, proofs/words, proofs/lists
 
 import ./bins { Bin, Span, bin_count, bin_of, granule }
 import ./links { Position, max_heap_size }
@@ -121,19 +121,48 @@ pub inline fn set_link(edit pages: Pages, at: Int, target: Int?) {
 }
 
 inline fn find_gap(bytes: [u8], span: Span) -> Int? {
+  claim every gaps: SpecSet<Int> {
+    if are_listed(bytes, gaps) and result is some(gap) {
+      gaps.has(gap) and word_at(bytes, gap) >= span
+    }
+  }
+
   // A block of the same size that was just freed is first in this bin, and its page is likely to be
   // dirty already.
   bin = bin_of(span)
   var candidate = links.follow(bytes, first_gap_at(bin))
+  prove candidate == first_gap(bytes, bin)
+  prove every gaps: SpecSet<Int> {
+    if are_listed(bytes, gaps) and candidate is some(gap) { gaps.has(gap) }
+  } by {
+    first_gap_is_real(bytes, gaps, bin)
+  }
+
   if candidate is some(gap) and word(bytes, gap) >= span { return gap }
 
   if next_bin_in_use(bytes, bin) is some(higher) {
-    return links.follow(bytes, first_gap_at(higher))
+    larger = links.follow(bytes, first_gap_at(higher))
+    prove larger == first_gap(bytes, higher)
+    prove every gaps: SpecSet<Int> {
+      if are_listed(bytes, gaps) and larger is some(gap) {
+        gaps.has(gap) and word_at(bytes, gap) >= span
+      }
+    } by {
+      first_gap_is_real(bytes, gaps, higher)
+      higher_bin_fits(span, word_at(bytes, larger else 0))
+    }
+
+    return larger
   }
 
   // Plain TLSF would give up here, though a later gap in this bin may fit.
   while candidate is some(gap) and word(bytes, gap) < span {
+    invariant every gaps: SpecSet<Int> {
+      if are_listed(bytes, gaps) and candidate is some(gap) { gaps.has(gap) }
+    }
+
     candidate = links.follow(bytes, gap + next_gap)
+    prove candidate == link_at(bytes, gap + next_gap)
   }
 
   candidate
@@ -141,9 +170,14 @@ inline fn find_gap(bytes: [u8], span: Span) -> Int? {
 
 // Returns the lowest bin above this one that has a gap.
 inline fn next_bin_in_use(bytes: [u8], bin: Bin) -> Bin? {
+  claim if result is some(higher) { higher > bin }
+
   var mask = ~u64(1) <<% (bin % 64)
   for index in bin / 64..bin_words {
+    invariant index > bin / 64 or mask == ~u64(1) <<% (bin % 64)
+
     bits = bytes.load_le64(bin_bits_at + 8 * index) & mask
+    proof low_bits_are_masked(bytes.load_le64(bin_bits_at + 8 * index), bin % 64)
     if bits != 0 { return 64 * index + bits.trailing_zeros() }
     mask = u64.max_value()
   }
@@ -152,10 +186,11 @@ inline fn next_bin_in_use(bytes: [u8], bin: Bin) -> Bin? {
 }
 
 inline fn add_gap(edit pages: Pages, at: Position, span: Span) {
-  claim pages.can_undo(old pages)
+  claim pages.can_undo(old pages) and lists(old pages.bytes, pages.bytes, at, span)
 
   bin = bin_of(span)
   next = links.follow(pages.bytes, first_gap_at(bin))
+  prove bin == bin_for(span) and next == first_gap(pages.bytes, bin)
   write_gap(edit pages, at, span, next)
   if next is some(gap) {
     set_gap_link(edit pages, gap, previous_gap, at)
@@ -170,11 +205,15 @@ inline fn add_gap(edit pages: Pages, at: Position, span: Span) {
 // Takes a gap out of its bin, and returns its span.
 inline fn remove_gap(edit pages: Pages, at: Position) -> Span {
   require at + granule <= pages.bytes.size
-  claim pages.can_undo(old pages)
+  claim pages.can_undo(old pages) and unlists(old pages.bytes, pages.bytes, at)
+  claim result == word_at(old pages.bytes, at)
 
   span: Span = word(pages.bytes, at)
   next = links.follow(pages.bytes, at + next_gap)
   previous = links.follow(pages.bytes, at + previous_gap)
+  prove span == word_at(pages.bytes, at) and bin_of(span) == bin_for(span)
+  prove next == link_at(pages.bytes, at + next_gap)
+  prove previous == link_at(pages.bytes, at + previous_gap)
   if next is some(gap) { set_gap_link(edit pages, gap, previous_gap, previous) }
   if previous is some(gap) {
     set_gap_link(edit pages, gap, next_gap, next)
@@ -189,57 +228,82 @@ inline fn remove_gap(edit pages: Pages, at: Position) -> Span {
 
 inline fn write_block(edit pages: Pages, at: Position, size: Size) {
   claim pages.can_undo(old pages)
-  claim same_outside(old pages.bytes, pages.bytes, at, at + header_size + size)
+  claim changes_only(old pages.bytes, pages.bytes, at, at + header_size + size)
+  claim word_at(pages.bytes, at) == size and word_at(pages.bytes, at + gap_before) == 0
+  claim is_zeroed(pages.bytes, at + header_size, size)
 
+  spec before = pages.bytes
   edit block = pages.writable(at, header_size + size)
   block.fill(0)
   block.store_le32(0, u32(size))
+  proof rest_is_unchanged(before, pages.bytes, at, at + header_size + size)
 }
 
 inline fn write_gap(edit pages: Pages, at: Position, span: Span, next: Int?) {
   claim pages.can_undo(old pages)
-  claim same_outside(old pages.bytes, pages.bytes, at, at + granule)
+  claim changes_only(old pages.bytes, pages.bytes, at, at + granule)
+  claim word_at(pages.bytes, at) == span
+  claim word_at(pages.bytes, at + gap_before) == word_at(old pages.bytes, at + gap_before)
+  claim link_at(pages.bytes, at + next_gap) == next
+  claim link_at(pages.bytes, at + previous_gap) is none
 
+  spec before = pages.bytes
   edit header = pages.writable_piece(at)
   header.store_le32(0, u32(span))
   header.store_le32(next_gap, links.encode(at + next_gap, next))
   header.store_le32(previous_gap, 0)
+  proof rest_is_unchanged(before, pages.bytes, at, at + granule)
 }
 
 inline fn set_gap_link(edit pages: Pages, gap: Int, field: Int, target: Int?) {
   claim pages.can_undo(old pages)
-  claim same_outside(old pages.bytes, pages.bytes, gap + field, gap + field + 4)
+  claim changes_only(old pages.bytes, pages.bytes, gap + field, gap + field + 4)
+  claim link_at(pages.bytes, gap + field) == target
 
+  spec before = pages.bytes
   pages.writable_piece(gap).store_le32(field, links.encode(gap + field, target))
+  proof rest_is_unchanged(before, pages.bytes, gap + field, gap + field + 4)
 }
 
 inline fn set_first_gap(edit pages: Pages, bin: Bin, gap: Int?) {
+  claim pages.can_undo(old pages)
+  claim changes_only(old pages.bytes, pages.bytes, first_gap_at(bin), first_gap_at(bin) + 4)
+  claim first_gap(pages.bytes, bin) == gap
+
   set_top_word(edit pages, first_gap_at(bin), links.encode(first_gap_at(bin), gap))
 }
 
 // Tells the block at `at`, unless the heap ends there, how long the gap before it is.
 inline fn set_gap_before(edit pages: Pages, at: Int, span: Int) {
   claim pages.can_undo(old pages)
-  claim same_outside(old pages.bytes, pages.bytes, at + gap_before, at + gap_before + 4)
+  claim changes_only(old pages.bytes, pages.bytes, at + gap_before, at + header_size)
+  claim at >= pages.bytes.size or word_at(pages.bytes, at + gap_before) == span
 
+  spec before = pages.bytes
   if at < pages.bytes.size { pages.writable_piece(at).store_le32(gap_before, u32(span)) }
+  proof rest_is_unchanged(before, pages.bytes, at + gap_before, at + header_size)
 }
 
 // Sets one of the words that come before the live bits.
 inline fn set_top_word(edit pages: Pages, at: Int, value: u32) {
   claim pages.can_undo(old pages)
-  claim same_outside(old pages.bytes, pages.bytes, at, at + 4)
+  claim changes_only(old pages.bytes, pages.bytes, at, at + 4)
+  claim word_at(pages.bytes, at) == value
 
+  spec before = pages.bytes
   pages.writable_first_page().store_le32(at, value)
+  proof rest_is_unchanged(before, pages.bytes, at, at + 4)
 }
 
 inline fn flip_live_bit(edit pages: Pages, at: Position) {
   claim pages.can_undo(old pages)
-  claim same_outside(old pages.bytes, pages.bytes, live_word(at), live_word(at) + 4)
+  claim if is_slot(pages.bytes, at) { flips(old pages.bytes, pages.bytes, at) }
 
+  spec before = pages.bytes
   within = live_word(at) % piece_size
   edit bits = pages.writable_piece(live_word(at) - within)
   bits.store_le32(within, bits.load_le32(within) ^ (u32(1) << (at / granule % 32)))
+  proof if is_slot(before, at) { one_block_flips(before, pages.bytes, at) }
 }
 
 inline fn flip_bin_bit(edit pages: Pages, bin: Bin) {
