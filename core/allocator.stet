@@ -12,7 +12,7 @@
 //
 // A live block has its size, the span of the gap just before it or 0, and then its contents. A gap
 // has its span, an unused word, and links to the next and the previous gap in its bin.
-part validation, proofs/words, proofs/lists
+part validation, proofs/words, proofs/lists, proofs/layout
 
 import ./bins { Bin, Span, bin_count, bin_of, granule }
 import ./links { Position, max_heap_size }
@@ -40,35 +40,60 @@ const cache_line = 64
 // Lays out an empty heap in bytes that are all 0.
 pub fn format(edit pages: Pages) {
   claim pages.can_undo(old pages)
+  claim if every byte in old pages.bytes { byte == 0 } { is_sound(pages.bytes) }
 
+  spec blank = pages.bytes
   size = pages.bytes.size
   start = blocks_start(size)
   set_top_word(edit pages, 0, signature)
   set_top_word(edit pages, heap_size_at, u32(size))
   set_top_word(edit pages, free_bytes_at, u32(size - start))
+  spec titled = pages.bytes
   add_gap(edit pages, start, size - start)
+  proof if every byte in blank { byte == 0 } { formatted(blank, titled, pages.bytes) }
 }
 
 // Returns the position of a new block whose contents are `size` zeros, or none if no gap fits it.
 pub fn allocate(edit pages: Pages, size: Size) -> Int? {
   claim if result is none { identical(pages, old pages) }
   claim pages.can_undo(old pages)
+  claim if is_sound(old pages.bytes) and result is some(block) {
+    is_sound(pages.bytes) and allocates(old pages.bytes, pages.bytes, block, size)
+  }
 
+  spec before = pages.bytes
   span = span_for(size)
   room = free_bytes(pages.bytes)
   if span > room { return none }
   at: Position = try find_gap(pages.bytes, span)
   pages.bytes.prefetch(at + span)
   set_top_word(edit pages, free_bytes_at, u32(room - span))
+  spec counted = pages.bytes
   left_over = remove_gap(edit pages, at) - span
+  spec unlisted = pages.bytes
   if left_over > 0 {
     add_gap(edit pages, at + span, left_over)
   } else {
     set_gap_before(edit pages, at + span, 0)
   }
 
+  spec split = pages.bytes
   write_block(edit pages, at, size)
+  spec zeroed = pages.bytes
   flip_live_bit(edit pages, at)
+  prove every gaps: SpecSet<Int> {
+    if has_layout(before, gaps) {
+      is_sound(pages.bytes) and allocates(before, pages.bytes, at, size)
+    }
+  } by {
+    unfold has_layout(before, gaps)
+    prove are_listed(before, gaps)
+    prove gaps.has(at) and word_at(before, at) >= span
+    prove is_slot(before, at) and word_at(counted, at) == word_at(before, at)
+    allocated(gaps, at, size, before, counted, unlisted, split, zeroed, pages.bytes)
+  }
+
+  proof unfold is_sound(before)
   at
 }
 
@@ -76,24 +101,51 @@ pub fn allocate(edit pages: Pages, size: Size) -> Int? {
 pub fn free(edit pages: Pages, at: Position) {
   require is_live(pages.bytes, at)
   claim pages.can_undo(old pages)
+  claim if is_sound(old pages.bytes) {
+    is_sound(pages.bytes)
+      and not has_block(pages.bytes, at)
+      and keeps_others(old pages.bytes, pages.bytes, at)
+  }
 
+  spec before = pages.bytes
   span = span_for(block_size(pages.bytes, at))
   start = at - word(pages.bytes, at + gap_before)
   var end = at + span
+  prove has_block(before, at)
+    and end == end_of(before, at)
+    and start == at - word_at(before, at + gap_before)
   pages.bytes.prefetch(end)
   for line in 1..=lines_fetched { pages.bytes.prefetch(min(at + line * cache_line, end)) }
 
   set_top_word(edit pages, free_bytes_at, u32(free_bytes(pages.bytes) + span))
+  spec counted = pages.bytes
   flip_live_bit(edit pages, at)
+  spec unmarked = pages.bytes
   if start < at { _ = remove_gap(edit pages, start) }
+  spec left = pages.bytes
   if end < pages.bytes.size and not is_live(pages.bytes, end) { end += remove_gap(edit pages, end) }
+  spec right = pages.bytes
   add_gap(edit pages, start, end - start)
+  prove every gaps: SpecSet<Int> {
+    if has_layout(before, gaps) {
+      is_sound(pages.bytes)
+        and not has_block(pages.bytes, at)
+        and keeps_others(before, pages.bytes, at)
+    }
+  } by {
+    unfold has_layout(before, gaps)
+    prove is_slot(before, at)
+    freed(gaps, at, end, before, counted, unmarked, left, right, pages.bytes)
+  }
+
+  proof unfold is_sound(before)
 }
 
 // Whether a live block starts at `at`. This doesn't look at the header, which the contents of
 // another block could imitate.
 pub inline fn is_live(bytes: [u8], at: Int) -> Bool {
   require bytes.size >= page_size
+  claim result == has_block(bytes, at)
 
   0 <= at < bytes.size and at % granule == 0 and live_bit(bytes, at) == 1
 }
@@ -105,6 +157,7 @@ pub inline fn block_size(bytes: [u8], at: Int) -> Size { word(bytes, at) }
 // either reason.
 pub inline fn size_if_live(bytes: [u8], at: Position) -> Int {
   require bytes.size >= page_size, at % granule == 0
+  claim result == if has_block(bytes, at) { Int(word_at(bytes, at)) } else { -1 }
 
   if at >= bytes.size or live_bit(bytes, at) == 0 { return -1 }
   block_size(bytes, at)
@@ -327,4 +380,8 @@ fn blocks_start(heap_size: Size) -> Int { live_byte(heap_size).round_up(granule)
 
 fn span_for(size: Size) -> Int { (header_size + size + granule - 1) / granule * granule }
 
-inline fn word(bytes: [u8], at: Int) -> Size { bytes.load_le32(at) }
+inline fn word(bytes: [u8], at: Int) -> Size {
+  claim result == word_at(bytes, at)
+
+  bytes.load_le32(at)
+}
