@@ -12,7 +12,7 @@
 //
 // A live block has its size, the span of the gap just before it or 0, and then its contents. A gap
 // has its span, an unused word, and links to the next and the previous gap in its bin.
-part validation, proofs/words, proofs/lists, proofs/layout
+part validation, proofs/words, proofs/lists, proofs/layout, proofs/checks
 
 import ./bins { Bin, Span, bin_count, bin_of, granule }
 import ./links { Position, max_heap_size }
