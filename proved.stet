@@ -1,12 +1,25 @@
 // Rules that take several calls to state. Nothing runs these functions: they're here to be proved.
-import ./rollback { AccessError, Arena, Block }
+import ./core/allocator { header_size }
+import ./rollback { AccessError, Arena, Block, follow_link }
 
 // Whatever a game writes to the bytes that it's lent, the arena stays valid and keeps its frames.
 pub fn overwrite(edit arena: Arena, block: Block, offset: Int, data: [u8]) fails AccessError {
   claim if (old arena).is_valid() { arena.is_valid() }
   claim arena.has_frames_of(old arena)
+  claim succeeds == (old arena).has_field(block, offset, data.size)
+  claim if fails {
+    identical(arena, old arena)
+  } else {
+    arena.only_wrote(old arena, block, offset, data.size)
+  }
 
+  spec before = arena
+  spec at = block.position + offset
   arena.edit_bytes(block, offset, data.size).copy_from(data)
+  proof if before.is_valid() {
+    header = block.position - header_size
+    allocator.writing_is_harmless(before.bytes(), arena.bytes(), header, at, at + data.size)
+  }
 }
 
 // A wrong guess leaves no trace, even if some of its calls fail. Unlike the claims on `roll_back`,
@@ -22,4 +35,40 @@ pub fn guess_and_rewind(edit arena: Arena, block: Block, offset: Int, data: [u8]
   arena.set_i32(block, offset, -1) catch _ {}
   arena.free(block) catch _ {}
   arena.roll_back(frame)
+}
+
+// A live block lies between the bookkeeping and the heap's end, and ends before any later header.
+pub proof fn live_blocks_never_overlap(arena: Arena, block: Block, other: Block) {
+  spec end = block.position + arena.size_of(block)
+
+  require arena.is_valid(), arena.is_live(block), arena.is_live(other)
+
+  claim allocator.top_size(arena.bytes()) < block.position and end <= arena.bytes().size
+  claim if block.position < other.position { end <= other.position - header_size }
+
+  allocator.blocks_are_apart(
+    arena.bytes(),
+    block.position - header_size,
+    other.position - header_size,
+  )
+}
+
+// A link leads to the same block in an arena that's opened from a copy of the bytes, and in any
+// buffer that they're copied into.
+pub proof fn links_survive_a_move(
+  arena: Arena,
+  block: Block,
+  offset: Int,
+  moved: Arena,
+  buffer: [u8],
+  start: Size,
+) {
+  require moved.bytes() == arena.bytes(), start + arena.bytes().size <= buffer.size
+  require buffer[start..start + arena.bytes().size] == arena.bytes()
+  claim if arena.root() returns root { moved.root() == root }
+  claim if arena.get_link(block, offset) returns target {
+    moved.get_link(block, offset) == target
+      and follow_link(buffer, start + block.position + offset)
+        == if target is some(other) { some(start + other.position) } else { none }
+  }
 }

@@ -7,10 +7,10 @@
 
 pub module
 
-import ./core/allocator { header_size }
+import ./core/allocator { header_size, root_at }
 import ./core/bins { granule }
 import ./core/links
-import ./core/pages { FieldSize, Pages }
+import ./core/pages { FieldSize, Pages, same_outside }
 
 // Changes are tracked in pages of this many bytes.
 pub const page_size = pages.page_size
@@ -66,7 +66,29 @@ pub type Arena { pages: Pages }
   claim every pub method except [edit_bytes, snapshot, roll_back] { @has_frames_of(old self) }
 
 // For proofs. This is true of a new arena, and no call makes it false.
-pub spec fn Arena.is_valid(self) -> Bool { @pages.is_valid() }
+pub spec fn Arena.is_valid(self) -> Bool {
+  region = @pages.window_region()
+  @pages.is_valid()
+    and allocator.is_sound(@pages.bytes)
+    and (every frame in @pages.frames { allocator.is_sound(frame) })
+    and (@pages.has_no_window()
+      or allocator.may_write(@pages.bytes, region - header_size, region, @pages.window_end()))
+}
+
+// For proofs: the block is live, and this field lies inside it.
+pub spec fn Arena.has_field(self, block: Block, offset: Int, size: Int) -> Bool {
+  header = block.position - header_size
+  allocator.has_block(@pages.bytes, header)
+    and 0 <= offset
+    and offset + size <= allocator.word_at(@pages.bytes, header)
+}
+
+// For proofs: no byte outside this field has changed, and nor has any block's place or size.
+pub spec fn Arena.only_wrote(self, before: Arena, block: Block, offset: Int, size: Int) -> Bool {
+  at = block.position + offset
+  same_outside(before.pages.bytes, @pages.bytes, at, at + size)
+    and (not before.is_valid() or allocator.same_blocks(before.pages.bytes, @pages.bytes, none))
+}
 
 // For proofs: what `bytes()` was at the snapshot of a frame that can be restored.
 pub spec fn Arena.bytes_at(self, frame: Int) -> [u8] {
@@ -149,6 +171,9 @@ pub fn Arena.saved_pages(self) -> Int { @pages.saved_pages() }
 // Returns a new block of `size` zeros. It takes 8 bytes more than that, rounded up to 16.
 pub fn Arena.allocate(edit self, size: Size) -> Block fails OutOfSpace {
   claim if fails { identical(self, old self) }
+  claim if succeeds and (old self).is_valid() {
+    allocator.allocates((old self).bytes(), @bytes(), result.header(), size)
+  }
 
   block_with_header(allocator.allocate(edit @pages, size) else fail OutOfSpace { size })
 }
@@ -157,6 +182,9 @@ pub fn Arena.allocate(edit self, size: Size) -> Block fails OutOfSpace {
 pub fn Arena.free(edit self, block: Block) fails AccessError {
   claim succeeds == (old self).is_live(block)
   claim if fails { identical(self, old self) }
+  claim if succeeds and (old self).is_valid() {
+    not @is_live(block) and allocator.keeps_others((old self).bytes(), @bytes(), block.header())
+  }
 
   if not @is_live(block) { fail :not_live }
   @pages.close_window()
@@ -180,32 +208,60 @@ pub fn Arena.free_bytes(self) -> Size { allocator.free_bytes(@pages.bytes) }
 // little-endian on every machine.
 
 pub inline fn Arena.get_u8(self, block: Block, offset: Int) -> u8 fails AccessError {
+  claim if @is_valid() { succeeds == @has_field(block, offset, 1) }
+  claim if succeeds { result == @bytes()[block.position + offset] }
+
   @read_number(block, offset, 1, field => field[0])
 }
 
 pub inline fn Arena.set_u8(edit self, block: Block, offset: Int, value: u8) fails AccessError {
+  claim if (old self).is_valid() { succeeds == (old self).has_field(block, offset, 1) }
+  claim if fails { identical(self, old self) } else { @only_wrote(old self, block, offset, 1) }
+  claim if succeeds { @bytes()[block.position + offset] == value }
+
   @write_number(block, offset, 1, (edit field) => { field[0] = value })
 }
 
 pub inline fn Arena.get_i32(self, block: Block, offset: Int) -> i32 fails AccessError {
+  claim if @is_valid() { succeeds == @has_field(block, offset, 4) }
+  claim if succeeds {
+    result == i32.wrap(@bytes().load_le32(block.position + offset))
+  }
+
   @read_number(block, offset, 4, field => i32.wrap(field.load_le32(0)))
 }
 
 pub inline fn Arena.set_i32(edit self, block: Block, offset: Int, value: i32) fails AccessError {
+  claim if (old self).is_valid() { succeeds == (old self).has_field(block, offset, 4) }
+  claim if fails { identical(self, old self) } else { @only_wrote(old self, block, offset, 4) }
+  claim if succeeds {
+    i32.wrap(@bytes().load_le32(block.position + offset)) == value
+  }
+
   @write_number(block, offset, 4, (edit field) => field.store_le32(0, u32.wrap(value)))
 }
 
 pub inline fn Arena.get_u64(self, block: Block, offset: Int) -> u64 fails AccessError {
+  claim if @is_valid() { succeeds == @has_field(block, offset, 8) }
+  claim if succeeds { result == @bytes().load_le64(block.position + offset) }
+
   @read_number(block, offset, 8, field => field.load_le64(0))
 }
 
 pub inline fn Arena.set_u64(edit self, block: Block, offset: Int, value: u64) fails AccessError {
+  claim if (old self).is_valid() { succeeds == (old self).has_field(block, offset, 8) }
+  claim if fails { identical(self, old self) } else { @only_wrote(old self, block, offset, 8) }
+  claim if succeeds { @bytes().load_le64(block.position + offset) == value }
+
   @write_number(block, offset, 8, (edit field) => field.store_le64(0, value))
 }
 
 // Lends part of a block for reading.
 pub inline fn Arena.get_bytes(self, block: Block, offset: Int, size: Size) -> [u8]
     fails AccessError {
+  claim succeeds == @has_field(block, offset, size)
+  claim if succeeds { result == @bytes()[block.position + offset..][..size] }
+
   at = @locate(block, offset, size).at
   @pages.bytes[at..at + size]
 }
@@ -240,9 +296,17 @@ inline fn Arena.write_number(
   size: FieldSize,
   store: fn(edit [u8]),
 ) fails AccessError {
+  spec before = self
   if not @pages.write_in_window(block.position, offset, size, store) {
     place = @locate(block, offset, size)
     store(edit @pages.writable_field(block.position, place.block_end, place.at, size))
+  }
+
+  spec at = block.position + offset
+  prove same_outside(before.pages.bytes, @pages.bytes, at, at + size)
+  prove @pages.can_undo(before.pages)
+  proof if before.is_valid() {
+    allocator.writing_is_harmless(before.pages.bytes, @pages.bytes, block.header(), at, at + size)
   }
 }
 
@@ -252,7 +316,7 @@ data Place { at: Int, block_end: Int }
 // through a window that was opened from here, which keeps a game's mistakes away from other blocks
 // and from the bookkeeping.
 inline fn Arena.locate(self, block: Block, offset: Int, size: Size) -> Place fails AccessError {
-  spec room = allocator.block_size(@pages.bytes, block.header())
+  spec room = allocator.word_at(@pages.bytes, block.header())
 
   claim succeeds == (@is_live(block) and 0 <= offset and offset + size <= room)
   claim if succeeds {
@@ -274,22 +338,59 @@ inline fn Arena.locate(self, block: Block, offset: Int, size: Size) -> Place fai
 
 pub inline fn Arena.get_link(self, block: Block, offset: Int) -> Block? fails AccessError {
   claim if succeeds and result is some(target) { @is_live(target) }
+  claim succeeds == (@has_field(block, offset, link_size) and @can_follow(block.position + offset))
+  claim if succeeds {
+    follow_link(@bytes(), block.position + offset) == result?.position
+  }
 
   @link_at(@locate(block, offset, link_size).at)
 }
 
 pub inline fn Arena.set_link(edit self, block: Block, offset: Int, target: Block?)
     fails AccessError {
-  claim if fails { identical(self, old self) }
+  claim succeeds
+    == ((old self).has_field(block, offset, link_size) and (old self).can_link_to(target))
+  claim if fails {
+    identical(self, old self)
+  } else {
+    @only_wrote(old self, block, offset, link_size)
+  }
 
-  @set_link_at(@locate(block, offset, link_size).at, target)
+  claim if succeeds {
+    follow_link(@bytes(), block.position + offset) == target?.position
+  }
+
+  spec before = self
+  at = @locate(block, offset, link_size).at
+  @set_link_at(at, target)
+  proof if before.is_valid() {
+    allocator.writing_is_harmless(before.pages.bytes, @pages.bytes, block.header(), at, at + 4)
+  }
 }
 
 // The root is the link that a game finds the rest of its state from, after a rollback or a copy.
-pub fn Arena.root(self) -> Block? fails AccessError { @link_at(allocator.root_at) }
+pub fn Arena.root(self) -> Block? fails AccessError {
+  claim succeeds == @can_follow(root_at)
+  claim if succeeds { follow_link(@bytes(), root_at) == result?.position }
+
+  @link_at(root_at)
+}
 
 pub fn Arena.set_root(edit self, target: Block?) fails AccessError {
-  @set_link_at(allocator.root_at, target)
+  claim succeeds == (old self).can_link_to(target)
+  claim if fails {
+    identical(self, old self)
+  } else {
+    follow_link(@bytes(), root_at) == target?.position
+  }
+
+  claim same_outside((old self).bytes(), @bytes(), root_at, root_at + link_size)
+
+  spec before = self
+  @set_link_at(root_at, target)
+  proof if before.is_valid() {
+    allocator.writing_is_harmless(before.pages.bytes, @pages.bytes, none, root_at, root_at + 4)
+  }
 }
 
 // Follows a link in place, in any buffer that a heap was copied into, and returns where its
@@ -299,6 +400,17 @@ pub fn follow_link(buffer: [u8], at: Int) -> Int? {
   require 0 <= at <= buffer.size - link_size
 
   (try links.follow(buffer, at)) + header_size
+}
+
+pub spec fn Arena.can_link_to(self, target: Block?) -> Bool {
+  if target is some(block) { @is_live(block) } else { true }
+}
+
+// The link that's stored here is none, or leads to a live block.
+pub spec fn Arena.can_follow(self, at: Int) -> Bool {
+  if not 0 <= at <= @pages.bytes.size - link_size { return false }
+  header = links.follow(@pages.bytes, at) else return true
+  allocator.has_block(@pages.bytes, header)
 }
 
 inline fn Arena.link_at(self, at: Int) -> Block? fails AccessError {

@@ -90,6 +90,7 @@ pub type Pages {
   claim @frames.size == @marks.size
   // Writing in the window needs nothing more to be saved.
   claim @window == closed or @window.is_in_saved_page(@wear)
+  claim @window.start == @window.key / (1 << 32) + @window.key % (1 << 32)
   claim @dirty.count <= @dirty.pages.size and (@marks.is_empty() or @dirty.has_all(@wear))
 
 // Every byte of every frame can be restored. This isn't a claim on the type, since each program
@@ -169,6 +170,14 @@ pub inline fn Pages.writable_first_page(edit self) -> edit [u8] {
 
 // Returns a field's position, if it's in the window.
 pub inline fn Pages.find_in_window(self, region: Region, offset: Int, size: FieldSize) -> Int? {
+  claim if result is some(at) {
+    @window_region() == region
+      and at == region + offset
+      and 0 <= offset
+      and @window.start <= at
+      and at + size <= @window_end()
+  }
+
   if not 0 <= offset < max_heap_size { return none }
   distance = key_of(region, offset) -% @window.key
   if distance < u64(@window.word_starts + (4 - size)) {

@@ -107,6 +107,10 @@ spec fn Pages.has_saved(self, before: Pages, from: Int, to: Int) -> Bool {
 
 pub spec fn Pages.has_no_window(self) -> Bool { @window == closed }
 
+pub spec fn Pages.window_region(self) -> Int { @window.key / (1 << 32) }
+
+pub spec fn Pages.window_end(self) -> Int { @window.start + @window.word_starts + 3 }
+
 spec fn Window.is_in_saved_page(self, wear: [u8]) -> Bool {
   wear.get(@start / page_size) == saved_whole and @start % page_size + @word_starts + 3 <= page_size
 }
