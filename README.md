@@ -101,25 +101,36 @@ field. bench/odd_loads.stet times that, and other loads that are unlike a match.
 
 ## What's proved
 
-- A rollback is accepted for exactly the frames in `oldest_frame()..next_frame()`, and a refused one
-  changes nothing. A snapshot forgets a frame only when the history is full.
-- A link's encoding leads to the same place wherever in a buffer the heap is copied, and
-  `from_bytes` changes no byte. `get_link` returns only live blocks.
-- The check that reads and writes share accepts a field exactly when its block is marked live and
-  the field lies within the block's recorded size. Keeping those records right is only tested. So is
-  the shortcut that lets a number in the last block written skip this check.
-- A failed `allocate`, `free` or `set_link` changes nothing.
-- No bytes can make the check in `from_bytes` panic.
+These hold of every arena that comes from `Arena(…)` or `from_bytes`, after any calls. The claims are
+in rollback.stet and proved.stet. They're about calls that return or fail, so they don't rule out a
+panic.
+
+- **A rollback restores every byte** of its frame, free space included. It's accepted for exactly
+  the frames in `oldest_frame()..next_frame()`. A snapshot forgets a frame only when the history is
+  full.
+- **Live blocks never overlap** each other or the bookkeeping. `allocate` gives a new block of zeros,
+  of the size that was asked for. Neither it nor `free` changes another block or the root.
+- **Every access stays inside a live block.** A field is accepted exactly when it lies in one, even
+  on the shortcut for the last block written. A link also has to be none or lead to a live block.
+- **A write changes only its own field,** and so does anything that's done with the bytes from
+  `edit_bytes`. A number reads back as it was written.
+- **Links survive a move.** `get_link`, `root` and `follow_link` lead to the block that `set_link`
+  or `set_root` stored. They do in a copy too, and `follow_link` does for a block's links wherever
+  in a buffer the copy is.
+- **A call that fails changes nothing.**
+- `from_bytes` changes no byte, and no bytes can make its check panic.
 
 ## What's only tested
 
-- A rollback restores every byte, and snapshots hold only pages that were written. Both are
-  compared with a plain version that copies the whole heap at every frame.
+- An allocation is refused only when no gap fits it, and `free_bytes` is the gaps' total. These are
+  compared with a plain list of blocks. No proof says that an allocation ever succeeds.
+- `from_bytes` accepts the bytes of a real arena. The proofs say only that what it accepts is safe.
+- Snapshots hold only pages that were written, as compared with a plain version. A frame's cost
+  doesn't grow with the heap: test/heap_size.stet times the same frames on 64 KiB and 512 MiB. An
+  arena's very first snapshot is the exception, since it clears one byte for each page.
 - Reads, writes, allocations and frees, including mistaken ones, give the same answers, failures and
   bytes as a plain version that checks every access from scratch. `from_bytes` accepts the same
   damaged heaps as that does.
-- Live blocks never overlap, and an allocation is refused only when no gap fits it. These are
-  compared with a plain list of blocks.
 - Contents and links survive any mix of allocations, frees, rollbacks and moves, as compared with a
   Map of objects. A replay or a copy ends with the same bytes as the original.
 - A sample heap with any one bit flipped is either refused or still allocates correctly. A change to
