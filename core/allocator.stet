@@ -86,14 +86,9 @@ pub fn allocate(edit pages: Pages, size: Size) -> Int? {
       is_sound(pages.bytes) and allocates(before, pages.bytes, at, size)
     }
   } by {
-    unfold has_layout(before, gaps)
-    prove are_listed(before, gaps)
-    prove gaps.has(at) and word_at(before, at) >= span
-    prove is_slot(before, at) and word_at(counted, at) == word_at(before, at)
     allocated(gaps, at, size, before, counted, unlisted, split, zeroed, pages.bytes)
   }
 
-  proof unfold is_sound(before)
   at
 }
 
@@ -111,9 +106,6 @@ pub fn free(edit pages: Pages, at: Position) {
   span = span_for(block_size(pages.bytes, at))
   start = at - word(pages.bytes, at + gap_before)
   var end = at + span
-  prove has_block(before, at)
-    and end == end_of(before, at)
-    and start == at - word_at(before, at + gap_before)
   pages.bytes.prefetch(end)
   for line in 1..=lines_fetched { pages.bytes.prefetch(min(at + line * cache_line, end)) }
 
@@ -133,12 +125,8 @@ pub fn free(edit pages: Pages, at: Position) {
         and keeps_others(before, pages.bytes, at)
     }
   } by {
-    unfold has_layout(before, gaps)
-    prove is_slot(before, at)
     freed(gaps, at, end, before, counted, unmarked, left, right, pages.bytes)
   }
-
-  proof unfold is_sound(before)
 }
 
 // Whether a live block starts at `at`. This doesn't look at the header, which the contents of
@@ -184,11 +172,8 @@ inline fn find_gap(bytes: [u8], span: Span) -> Int? {
   // dirty already.
   bin = bin_of(span)
   var candidate = links.follow(bytes, first_gap_at(bin))
-  prove candidate == first_gap(bytes, bin)
   prove every gaps: SpecSet<Int> {
     if are_listed(bytes, gaps) and candidate is some(gap) { gaps.has(gap) }
-  } by {
-    first_gap_is_real(bytes, gaps, bin)
   }
 
   if candidate is some(gap) and word(bytes, gap) >= span { return gap }
@@ -227,10 +212,7 @@ inline fn next_bin_in_use(bytes: [u8], bin: Bin) -> Bin? {
 
   var mask = ~u64(1) <<% (bin % 64)
   for index in bin / 64..bin_words {
-    invariant index > bin / 64 or mask == ~u64(1) <<% (bin % 64)
-
     bits = bytes.load_le64(bin_bits_at + 8 * index) & mask
-    proof low_bits_are_masked(bytes.load_le64(bin_bits_at + 8 * index), bin % 64)
     if bits != 0 { return 64 * index + bits.trailing_zeros() }
     mask = u64.max_value()
   }

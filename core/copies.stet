@@ -52,11 +52,9 @@ pub inline fn Copies.push<size>(edit self, heap: [u8], piece: u32) {
     @make_room()
   }
 
-  spec roomy = self
   @contents[@end_slot].copy_from(heap.chunk(piece, size))
   @origins[@end_slot] = piece
   @end_slot += 1
-  prove @keeps(roomy)
 }
 
 // Adds a copy of each piece in from..to.
@@ -64,13 +62,8 @@ pub inline fn Copies.push_run<size>(edit self, heap: [u8], from: u32, to: u32) {
   require from <= to, to * size <= heap.size
   claim @adds(old self, heap, from, to)
 
-  spec before = self
   if to - from > @free_until - @end_slot {
-    for piece in from..to {
-      invariant @adds(before, heap, from, piece)
-
-      @push(heap, piece)
-    }
+    for piece in from..to { @push(heap, piece) }
 
     return
   }
@@ -79,16 +72,11 @@ pub inline fn Copies.push_run<size>(edit self, heap: [u8], from: u32, to: u32) {
   edit contents = @contents[@end_slot..@end_slot + count]
   edit origins = @origins[@end_slot..@end_slot + count]
   for index in 0..count {
-    invariant every done in 0..index {
-      origins[done] == from + done and is_copy(contents[done], heap, (from + done) * size)
-    }
-
     contents[index].copy_from(heap.chunk(from + index, size))
     origins[index] = u32(from + index)
   }
 
   @end_slot += count
-  prove @keeps(before)
 }
 
 // This is seldom needed, and `simd` keeps it from being inlined into every `push`.
@@ -115,9 +103,7 @@ pub fn Copies.drop_before<size>(edit self, number: Int) {
   require @first <= number <= @end()
   claim @is_end_of(old self, number)
 
-  spec before = self
   @first = number
-  proof same_copies_agree(self, before, number, @end())
 }
 
 // Of the copies from `number` on, keeps just the earliest of each piece, so that a piece which
@@ -132,30 +118,20 @@ pub fn Copies.cancel_repeats<size>(edit self, number: Int, edit seen: [u8]) {
   spec before = self
   end = @end()
   for each_copy in number..end {
-    invariant @origins.size == before.origins.size
-    invariant every n in @first..end { number <= n < each_copy or @origin(n) == before.origin(n) }
+    // A copy is canceled only if there's an earlier one of the same piece.
     invariant every n in number..each_copy {
       @origin(n) == before.origin(n)
         or @origin(n) == unneeded and before.has(number, n, before.origin(n))
     }
 
-    invariant every piece in 0..seen.size {
-      seen[piece] == 0 or before.has(number, each_copy, piece) and @has(number, each_copy, piece)
-    }
-
     slot = @slot_of(each_copy)
-    prove @origins[slot] == @origin(each_copy)
-    spec previous = self
     if replace(edit seen[@origins[slot]], 1) != 0 { @origins[slot] = unneeded }
-    prove @origins[slot] == @origin(each_copy)
-    prove every n in @first..end { n == each_copy or @origin(n) == previous.origin(n) }
   }
 
   for each_copy in number..end {
     invariant every piece in 0..seen.size { seen[piece] == 0 or @has(each_copy, end, piece) }
 
     piece = @origins[@slot_of(each_copy)]
-    prove piece == @origin(each_copy)
     if piece < seen.size { seen[piece] = 0 }
   }
 
@@ -173,19 +149,8 @@ pub inline fn Copies.restore_from<size>(edit self, number: Int, edit heap: [u8])
 
   claim @is_start_of(old self, number)
 
-  spec before = self
-  spec written = heap
   end = @end()
-  for each_copy in reverse number..end {
-    invariant every at in 0..heap.size {
-      heap[at] == (@earliest(each_copy, end, at) else written[at])
-    }
-
-    @restore(each_copy, edit heap)
-    prove every at in 0..heap.size {
-      @earliest(each_copy, end, at) == (@byte(each_copy, at) else @earliest(each_copy + 1, end, at))
-    }
-  }
+  for each_copy in reverse number..end { @restore(each_copy, edit heap) }
 
   if number < @number_of_slot_0 {
     @number_of_slot_0 -= @origins.size
@@ -193,7 +158,6 @@ pub inline fn Copies.restore_from<size>(edit self, number: Int, edit heap: [u8])
   }
 
   @end_slot = number - @number_of_slot_0
-  proof same_copies_agree(self, before, @first, number)
 }
 
 inline fn Copies.restore<size>(self, number: Int, edit heap: [u8]) {

@@ -365,14 +365,14 @@ pub fn Pages.roll_back(edit self, frame: Int) fails RollbackError {
   @whole_pages.cancel_repeats(@marks[target].whole_pages, edit @wear[..])
   spec thinned = @whole_pages
   for index in reverse target..@marks.size {
-    invariant @bytes.size == before.bytes.size
     invariant @pieces.is_start_of(ring.pieces, ring.first_piece(index))
     invariant @whole_pages.is_start_of(thinned, ring.first_page(index))
+
+    // The bytes are those of the last frame undone, but for pages whose kept copy is still to come.
     invariant if before.is_valid() { ring.is_undone_to(index, target, before.bytes, @bytes) }
 
     spec later = @bytes
     mark = @marks[index]
-    prove mark.pieces == ring.first_piece(index) and mark.whole_pages == ring.first_page(index)
     @whole_pages.restore_from(mark.whole_pages, edit @bytes[..])
     @pieces.restore_from(mark.pieces, edit @bytes[..])
     proof if before.is_valid() {
@@ -406,12 +406,9 @@ inline fn DirtyList.set_wear(edit self, edit wear: [u8], page: Size, before: u8,
   claim wear == (old wear).with_item_at(page, after)
   claim if (old self).has_all(old wear) { @has_all(wear) }
 
-  spec listed = self
   @pages[@count] = u32(page)
   @count += Int(before == 0)
   wear[page] = after
-  prove @pages[..@count]
-    == listed.pages[..listed.count] + if before == 0 { [u32(page)] } else { [] }
 }
 
 // Cleans the pages in the list, and returns how many there were.
@@ -420,13 +417,7 @@ fn DirtyList.clean(edit self, edit wear: [u8]) -> Size {
     every level in wear { level == 0 }
   }
 
-  spec before = wear
-  for done, page in @pages[..@count] {
-    invariant every other in 0..wear.size { wear[other] == 0 or wear[other] == before[other] }
-    invariant every cleaned in @pages[..done] { wear.get(cleaned) == 0 }
-
-    wear[page] = 0
-  }
+  for page in @pages[..@count] { wear[page] = 0 }
 
   replace(edit @count, 0)
 }

@@ -95,7 +95,6 @@ fn check_blocks(bytes: [u8], edit copied: List<u8>) -> Gaps fails LoadError {
   }
 
   if at != bytes.size or live_bits != live_count or gap_total != free_bytes(bytes) { fail :damaged }
-  proof walk_ends(bytes, places, last_gap)
   Gaps { count: gap_count, final_span: last_gap, places: proof_only(places) }
 }
 
@@ -117,7 +116,6 @@ fn check_bins(bytes: [u8], gaps: Gaps) fails LoadError {
 
     var previous: Int? = none
     prove bin >= bin_count or current == first_gap(bytes, bin)
-    proof unfold has_checked_list(bytes, gaps.places, unseen, bin, previous, current)
     while current is some(gap) {
       invariant unlisted == unseen.size()
       invariant has_checked_list(bytes, gaps.places, unseen, bin, previous, current)
@@ -128,7 +126,7 @@ fn check_bins(bytes: [u8], gaps: Gaps) fails LoadError {
       if not granule <= span <= bytes.size - gap or bin_of(span) != bin { fail :damaged }
       if span != gap_ending_at(bytes, gap + span, gaps) { fail :damaged }
       if links.follow(bytes, gap + previous_gap) != previous { fail :damaged }
-      prove gaps.places.has(gap) by { unfold meets_neighbors(bytes, gaps.places, gap + span) }
+      prove gaps.places.has(gap)
       prove bin_for(span) == bin
       proof list_goes_on(bytes, gaps.places, unseen, bin, previous, gap)
       spec unseen = unseen.without(gap)
@@ -137,8 +135,6 @@ fn check_bins(bytes: [u8], gaps: Gaps) fails LoadError {
       current = links.follow(bytes, gap + next_gap)
       prove current == link_at(bytes, gap + next_gap)
     }
-
-    proof list_ends(bytes, gaps.places, unseen, bin, previous)
   }
 
   if unlisted != 0 { fail :damaged }

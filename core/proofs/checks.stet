@@ -37,17 +37,8 @@ proof fn page_is_counted(bytes: [u8], page: Int, count: Int) {
   if count > 0 {
     page_is_counted(bytes, page, count - 1)
     place = live_bits_at + 8 * page
-    prove bits == word_at(bytes, place) + word_at(bytes, place + 4) * (1 << 32) by {
-      unfold word_at(bytes, place)
-      unfold word_at(bytes, place + 4)
-    }
 
     bit_of_halves(bits, word_at(bytes, place), word_at(bytes, place + 4), count - 1)
-    last = page * page_size + (count - 1) * granule
-    prove has_block(bytes, last) == has_bit(bits, count - 1) by {
-      unfold has_block(bytes, last)
-      cases count <= 32
-    }
   }
 }
 
@@ -129,8 +120,6 @@ proof fn walk_starts(bytes: [u8]) {
   claim has_walked(bytes, SpecSet<Int>(), top_size(bytes), 0, 0)
 
   marks_add_up(bytes, 0, top_size(bytes))
-  unfold has_walked(bytes, SpecSet<Int>(), top_size(bytes), 0, 0)
-  unfold is_tiled_to(bytes, SpecSet<Int>(), top_size(bytes), 0)
 }
 
 proof fn walk_goes_on(
@@ -151,37 +140,13 @@ proof fn walk_goes_on(
 
   claim has_walked(bytes, more, end, span, live_count + Int(is_block))
 
-  unfold has_walked(bytes, gaps, at, last_gap, live_count)
-  unfold has_walked(bytes, more, end, span, live_count + Int(is_block))
   prove marked_before(bytes, at + granule) == marked_before(bytes, at) + Int(is_block)
   marks_add_up(bytes, at + granule, end)
   if end <= bytes.size and live_count + Int(is_block) == marked_before(bytes, end) {
     prove is_tiled_to(bytes, gaps, at, last_gap)
-    unfold is_tiled_to(bytes, gaps, at, last_gap)
-    prove every other in at + 1..end { not has_tile(bytes, more, other) }
     prove every other in 0..end {
       if has_tile(bytes, more, other) { was_walked(bytes, more, other, end, span) }
-    } by {
-      unfold was_walked(bytes, gaps, other, at, last_gap)
-      unfold was_walked(bytes, more, other, end, span)
     }
-
-    prove is_tiled_to(bytes, more, end, span) by { unfold is_tiled_to(bytes, more, end, span) }
-  }
-}
-
-proof fn walk_ends(bytes: [u8], gaps: SpecSet<Int>, last_gap: Int) {
-  require is_whole_pages(bytes),
-    has_walked(bytes, gaps, bytes.size, last_gap, marked_before(bytes, bytes.size))
-  claim is_tiled(bytes, gaps) and ends_with_gap(bytes, gaps, bytes.size, last_gap)
-
-  unfold has_walked(bytes, gaps, bytes.size, last_gap, marked_before(bytes, bytes.size))
-  unfold is_tiled_to(bytes, gaps, bytes.size, last_gap)
-  prove every at: Int {
-    if has_tile(bytes, gaps, at) { meets_neighbors(bytes, gaps, at) }
-  } by {
-    unfold was_walked(bytes, gaps, at, bytes.size, last_gap)
-    unfold meets_neighbors(bytes, gaps, at)
   }
 }
 
@@ -241,21 +206,4 @@ proof fn list_goes_on(
     leads_well(bytes, gaps, bin, last, gap)
 
   claim unseen.has(gap) and has_checked_list(bytes, gaps, unseen.without(gap), bin, gap, next)
-
-  unfold has_checked_list(bytes, gaps, unseen, bin, last, gap)
-  prove unseen.has(gap)
-  prove starts_well(bytes, gaps, bin) by { unfold starts_well(bytes, gaps, bin) }
-  prove if leads_well(bytes, gaps, bin, gap, next) { is_linked(bytes, gaps, gap) } by {
-    unfold is_linked(bytes, gaps, gap)
-  }
-
-  unfold has_checked_list(bytes, gaps, unseen.without(gap), bin, gap, next)
-}
-
-proof fn list_ends(bytes: [u8], gaps: SpecSet<Int>, unseen: SpecSet<Int>, bin: Int, last: Int?) {
-  require has_checked_list(bytes, gaps, unseen, bin, last, none)
-  claim has_checked_bins(bytes, gaps, unseen, bin + 1)
-
-  unfold has_checked_list(bytes, gaps, unseen, bin, last, none)
-  unfold starts_well(bytes, gaps, bin)
 }

@@ -98,28 +98,9 @@ pub proof fn runs_join<size>(copies: Copies<size>, from: Int, middle: Int, to: I
   if from < middle { runs_join(copies, from + 1, middle, to, at) }
 }
 
-proof fn same_run<size>(a: Copies<size>, b: Copies<size>, from: Int, to: Int, at: Int) {
-  require a.same_copies(b, from, to)
-  decreases to - from
-  claim a.earliest(from, to, at) == b.earliest(from, to, at)
-
-  if from < to {
-    prove a.origin(from) == b.origin(from) and a.saved(from) == b.saved(from)
-    same_run(a, b, from + 1, to, at)
-  }
-}
-
 proof fn same_copies_agree<size>(a: Copies<size>, b: Copies<size>, low: Int, high: Int) {
   require a.same_copies(b, low, high)
   claim a.agrees_with(b, low, high)
-
-  prove every from in low..=high {
-    every to in from..=high {
-      every at in 0..max_heap_size { a.earliest(from, to, at) == b.earliest(from, to, at) }
-    }
-  } by {
-    same_run(a, b, from, to, at)
-  }
 }
 
 // New copies cover just their own pieces, and only count where no earlier copy does.
@@ -141,11 +122,8 @@ pub proof fn adding<size>(
     }
   } by {
     runs_join(after, start, before.next(), after.next(), at)
-    same_run(after, before, start, before.next(), at)
     added_run(after, before, heap, from, to, before.next(), at)
   }
-
-  same_copies_agree(after, before, before.first, before.next())
 }
 
 proof fn added_run<size>(
@@ -163,20 +141,7 @@ proof fn added_run<size>(
   claim after.earliest(n, after.next(), at)
     == if from + n - before.next() <= at / size < to { some(heap[at]) } else { none }
 
-  if n < after.next() {
-    prove after.origin(n) == from + n - before.next()
-      and is_copy(after.saved(n), heap, after.origin(n) * size)
-    prove if after.origin(n) == at / size { after.saved(n)[at % size] == heap[at] }
-    added_run(after, before, heap, from, to, n + 1, at)
-  }
-}
-
-proof fn is_covered<size>(copies: Copies<size>, from: Int, to: Int, at: Int) {
-  require 0 <= at < max_heap_size, copies.has(from, to, at / size)
-  decreases to - from
-  claim copies.earliest(from, to, at) is not none
-
-  if copies.origin(from) != at / size { is_covered(copies, from + 1, to, at) }
+  if n < after.next() { added_run(after, before, heap, from, to, n + 1, at) }
 }
 
 // Each copy from `low` on is as it was, or else was canceled and has an earlier one like it.
@@ -218,11 +183,6 @@ proof fn canceled_run<size>(
   claim after.earliest(from, to, at) == before.earliest(from, to, at)
 
   if from < to {
-    if before.has(low, from, at / size) { is_covered(before, low, from, at) }
-    prove after.byte(from, at) == before.byte(from, at)
-    if before.byte(from, at) is none {
-      runs_join(before, low, from, from + 1, at)
-      canceled_run(after, before, low, from + 1, to, at)
-    }
+    if before.byte(from, at) is none { canceled_run(after, before, low, from + 1, to, at) }
   }
 }

@@ -100,10 +100,6 @@ pub spec fn allocates(before: [u8], after: [u8], at: Int, size: Int) -> Bool {
 proof fn layout_is_sound(bytes: [u8], gaps: SpecSet<Int>) {
   require are_listed(bytes, gaps), is_tiled(bytes, gaps)
   claim is_sound(bytes)
-
-  prove has_layout(bytes, gaps) by { unfold has_layout(bytes, gaps) }
-
-  unfold is_sound(bytes)
 }
 
 pub proof fn blocks_are_apart(bytes: [u8], at: Position, other: Position) {
@@ -116,11 +112,6 @@ pub proof fn blocks_are_apart(bytes: [u8], at: Position, other: Position) {
   claim is_apart
 
   unfold is_sound(bytes)
-  prove every gaps: SpecSet<Int> {
-    if has_layout(bytes, gaps) { is_apart }
-  } by {
-    unfold has_layout(bytes, gaps)
-  }
 }
 
 // A game can write to the contents of a live block, or with no block, to the root.
@@ -138,12 +129,8 @@ pub proof fn writing_is_harmless(before: [u8], after: [u8], block: Position?, fr
 
   claim is_harmless
 
-  if from == to {
-    prove after == before
-    return
-  }
+  if from == to { return }
 
-  unfold is_sound(before)
   prove every gaps: SpecSet<Int> {
     if has_layout(before, gaps) { is_harmless }
   } by {
@@ -186,18 +173,11 @@ proof fn formatted(blank: [u8], titled: [u8], after: [u8]) {
   claim is_sound(after)
 
   rest_is_unchanged(blank, titled, 0, bin_bits_at)
-  prove every at in 0..blank.size { word_at(blank, at) == 0 } by { unfold word_at(blank, at) }
-  prove every at in 0..blank.size { not has_block(blank, at) } by { unfold has_block(blank, at) }
+  prove every at in 0..blank.size { word_at(blank, at) == 0 }
   empty = SpecSet<Int>()
-  prove every bin in 0..bin_count { starts_well(titled, empty, bin) } by {
-    prove word_at(titled, first_gaps_at + 4 * bin) == 0
-    prove first_gap(titled, bin) is none
-    unfold starts_well(titled, empty, bin)
-  }
 
   gap_added(titled, after, empty, start, blank.size - start)
   prove every at: Int { not has_block(after, at) }
-  unfold meets_neighbors(after, empty.with_key(start), start)
   layout_is_sound(after, empty.with_key(start))
 }
 
@@ -261,8 +241,6 @@ proof fn retiled(
 
   prove every at: Int {
     if has_tile(after, new_gaps, at) { fits_in_heap(after, at) }
-  } by {
-    cases from <= at < to
   }
 
   prove are_apart(after, new_gaps)
@@ -271,7 +249,6 @@ proof fn retiled(
   } by {
     unfold meets_neighbors(before, gaps, at)
     unfold meets_neighbors(after, new_gaps, at)
-    cases from <= at < to, at == to, has_block(after, at)
   }
 }
 
@@ -280,8 +257,6 @@ proof fn gap_is_alone(bytes: [u8], gaps: SpecSet<Int>, at: Position) {
     gaps.has(at) or has_block(bytes, at) and word_at(bytes, at + gap_before) == 0
   claim every gap: Int {
     if gaps.has(gap) { end_of(bytes, gap) != at }
-  } by {
-    unfold meets_neighbors(bytes, gaps, gap)
   }
 }
 
@@ -318,7 +293,7 @@ proof fn allocated(
   claim is_sound(after) and allocates(before, after, at, size)
 
   prove fits_in_heap(before, at) and not has_block(before, at)
-  prove end == before.size or has_block(before, end) by { unfold meets_neighbors(before, gaps, at) }
+  prove end == before.size or has_block(before, end)
   prove every other: Int {
     if has_tile(before, gaps, other) and other != at {
       other + granule <= end_of(before, other) <= at or end <= other
@@ -343,9 +318,7 @@ proof fn allocated(
     has_block(after, other) == (other == at or has_block(before, other))
   }
 
-  prove same_tiles_outside(before, gaps, after, new_gaps, at, end, end - middle) by {
-    cases middle < end
-  }
+  prove same_tiles_outside(before, gaps, after, new_gaps, at, end, end - middle)
 
   gap_is_alone(before, gaps, at)
   retiled(before, gaps, after, new_gaps, at, middle, end)
@@ -354,9 +327,8 @@ proof fn allocated(
     if has_block(before, other) { same_contents(before, after, other) }
   } by {
     contents_have_no_tile(before, gaps, other)
-    prove end_of(before, other) <= at or end <= other
     prove same_contents(before, unlisted, other)
-    prove same_contents(before, split, other) by { cases middle < end }
+    prove same_contents(before, split, other)
     prove same_contents(before, zeroed, other)
   }
 }

@@ -51,23 +51,12 @@ spec fn only_relinks(before: [u8], after: [u8], gaps: SpecSet<Int>) -> Bool {
 proof fn first_gap_is_real(bytes: [u8], gaps: SpecSet<Int>, bin: Int) {
   require are_listed(bytes, gaps), 0 <= bin < bin_count
   claim leads_well(bytes, gaps, bin, none, first_gap(bytes, bin))
-
-  unfold starts_well(bytes, gaps, bin)
-}
-
-proof fn low_bits_are_masked(bits: u64, last: Int) {
-  spec left = bits & (~u64(1) <<% last)
-
-  require 0 <= last < 64
-
-  claim left == 0 or left.trailing_zeros() > last by bits
 }
 
 proof fn higher_bin_fits(span: Span, larger: Int) {
   require bin_of(span) < bin_for(larger)
   claim span < larger
 
-  unfold bin_for(larger)
   bins.higher_bins_hold_larger_gaps(span, larger)
 }
 
@@ -82,14 +71,6 @@ proof fn lists_are_untouched(before: [u8], after: [u8], gaps: SpecSet<Int>, from
 
   prove every gap: Int {
     if gaps.has(gap) { is_linked(after, gaps, gap) }
-  } by {
-    unfold is_linked(before, gaps, gap)
-    unfold is_linked(after, gaps, gap)
-  }
-
-  prove every bin in 0..bin_count { starts_well(after, gaps, bin) } by {
-    first_gap_is_real(before, gaps, bin)
-    unfold starts_well(after, gaps, bin)
   }
 }
 
@@ -100,29 +81,17 @@ proof fn gap_removed(before: [u8], after: [u8], gaps: SpecSet<Int>, gone: Positi
 
   claim are_listed(after, rest) and only_relinks(before, after, gaps)
 
-  unfold unlists(before, after, gone)
-  unfold is_linked(before, gaps, gone)
   next = link_at(before, gone + next_gap)
   previous = link_at(before, gone + previous_gap)
   prove is_slot_or_none(before, next) and is_slot_or_none(before, previous)
   prove if previous is some(gap) {
     bin_for(word_at(before, gap)) == bin_for(word_at(before, gone))
-  } by {
-    unfold is_linked(before, gaps, previous else 0)
   }
 
   prove every gap: Int {
     if rest.has(gap) { is_linked(after, rest, gap) }
   } by {
     prove gaps.has(gap) and is_slot(before, gap)
-    unfold is_linked(before, gaps, gap)
-    unfold is_linked(after, rest, gap)
-    cases next == gap, previous == gap
-  }
-
-  prove every bin in 0..bin_count { starts_well(after, rest, bin) } by {
-    first_gap_is_real(before, gaps, bin)
-    unfold starts_well(after, rest, bin)
   }
 }
 
@@ -155,13 +124,5 @@ proof fn gap_added(before: [u8], after: [u8], gaps: SpecSet<Int>, added: Positio
     if more.has(gap) { is_linked(after, more, gap) }
   } by {
     prove is_slot(before, gap)
-    unfold is_linked(before, gaps, gap)
-    unfold is_linked(after, more, gap)
-    cases gap == added, next == gap
-  }
-
-  prove every bin in 0..bin_count { starts_well(after, more, bin) } by {
-    first_gap_is_real(before, gaps, bin)
-    unfold starts_well(after, more, bin)
   }
 }

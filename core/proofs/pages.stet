@@ -160,18 +160,6 @@ proof fn pieces_added(
       and after.saves_more(ring, bytes.size, from * piece_size, to * piece_size)
   } by {
     copies.adding(after.pieces, ring.pieces, bytes, from, to)
-    unfold ring.is_valid(wear)
-    unfold after.is_valid(worn)
-    prove after.is_in_order(bytes.size)
-    prove every index in 0..ring.newest() { after.undoes(index, bytes.size) } by {
-      prove ring.undoes(index, bytes.size)
-    }
-
-    prove every at in 0..bytes.size {
-      after.in_piece(ring.newest(), at)
-        == (ring.in_piece(ring.newest(), at)
-          else if from <= at / piece_size < to { some(bytes[at]) } else { none })
-    }
   }
 }
 
@@ -188,18 +176,6 @@ proof fn page_added(ring: Ring, wear: [u8], after: Ring, worn: [u8], bytes: [u8]
       and after.saves_more(ring, bytes.size, page * page_size, (page + 1) * page_size)
   } by {
     copies.adding(after.whole_pages, ring.whole_pages, bytes, page, page + 1)
-    unfold ring.is_valid(wear)
-    unfold after.is_valid(worn)
-    prove after.is_in_order(bytes.size)
-    prove every index in 0..ring.newest() { after.undoes(index, bytes.size) } by {
-      prove ring.undoes(index, bytes.size)
-    }
-
-    prove every at in 0..bytes.size {
-      after.in_page(ring.newest(), at)
-        == (ring.in_page(ring.newest(), at)
-          else if at / page_size == page { some(bytes[at]) } else { none })
-    }
   }
 }
 
@@ -233,20 +209,8 @@ proof fn frame_added(
   require after.whole_pages.is_end_of(ring.whole_pages, after.first_page(0))
   claim after.is_valid(clean) and after.covers_changes_in(bytes)
 
-  unfold ring.is_valid(wear)
-  unfold after.is_valid(clean)
-  prove after.is_in_order(bytes.size)
   prove every index in 0..after.newest() { after.undoes(index, bytes.size) } by {
-    prove after.first_piece(index) == ring.first_piece(index + forgotten)
-      and after.first_piece(index + 1) == ring.first_piece(index + forgotten + 1)
-    prove after.first_page(index) == ring.first_page(index + forgotten)
-      and after.first_page(index + 1) == ring.first_page(index + forgotten + 1)
-    prove every at in 0..bytes.size { after.saved(index, at) == ring.saved(index + forgotten, at) }
-    prove after.frames[index] == ring.frames[index + forgotten]
-    if index + 1 < after.newest() {
-      prove ring.undoes(index + forgotten, bytes.size)
-      prove after.frames[index + 1] == ring.frames[index + forgotten + 1]
-    }
+    if index + 1 < after.newest() { prove ring.undoes(index + forgotten, bytes.size) }
   }
 }
 
@@ -274,12 +238,6 @@ proof fn frame_undone(
 
   claim ring.is_undone_to(index, target, now, bytes)
 
-  unfold ring.is_valid(wear)
-  prove ring.first_page(target)
-    <= ring.first_page(index)
-    <= ring.first_page(index + 1)
-    <= thinned.next()
-  prove index == ring.newest() or ring.undoes(index, bytes.size)
   prove every at in 0..bytes.size {
     bytes[at] == ring.byte(index, at)
       or ring.whole_pages.earliest(ring.first_page(target), ring.first_page(index), at) is not none
@@ -291,7 +249,6 @@ proof fn frame_undone(
       ring.first_page(index + 1),
       at,
     )
-    cases index == ring.newest()
   }
 }
 
@@ -302,10 +259,4 @@ proof fn frames_dropped(ring: Ring, wear: [u8], after: Ring, clean: [u8], target
   require after.pieces.is_start_of(ring.pieces, ring.first_piece(target))
   require after.whole_pages.is_start_of(ring.whole_pages, ring.first_page(target))
   claim after.is_valid(clean)
-
-  unfold ring.is_valid(wear)
-  unfold after.is_valid(clean)
-  size = wear.size * page_size
-  prove after.is_in_order(size)
-  prove every index in 0..target { after.undoes(index, size) } by { prove ring.undoes(index, size) }
 }

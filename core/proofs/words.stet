@@ -68,20 +68,6 @@ spec fn changes_only(before: [u8], after: [u8], from: Int, to: Int) -> Bool {
 proof fn rest_is_unchanged(before: [u8], after: [u8], from: Int, to: Int) {
   require same_outside(before, after, from, to), is_whole_pages(before), from < to
   claim changes_only(before, after, from, to)
-
-  prove every at in 0..before.size {
-    from - 4 < at < to or word_at(after, at) == word_at(before, at)
-  } by {
-    unfold word_at(after, at)
-    unfold word_at(before, at)
-  }
-
-  if to <= live_bits_at or from >= top_size(before) {
-    prove every at in 0..before.size { has_block(after, at) == has_block(before, at) } by {
-      unfold has_block(after, at)
-      unfold has_block(before, at)
-    }
-  }
 }
 
 spec fn is_zeroed(bytes: [u8], from: Int, size: Int) -> Bool {
@@ -95,12 +81,6 @@ spec fn flips(before: [u8], after: [u8], at: Int) -> Bool {
   }
 }
 
-proof fn one_bit_flips(bits: u32, flipped: Int, other: Int) {
-  require 0 <= flipped < 32, 0 <= other < 32
-  claim has_bit32(bits ^ (u32(1) <<% flipped), other)
-    == (has_bit32(bits, other) != (other == flipped)) by bits
-}
-
 proof fn one_block_flips(before: [u8], after: [u8], at: Int) {
   spec place = live_bits_at + at / 512 * 4
 
@@ -111,14 +91,6 @@ proof fn one_block_flips(before: [u8], after: [u8], at: Int) {
   claim flips(before, after, at)
 
   rest_is_unchanged(before, after, place, place + 4)
-  prove every other in 0..before.size {
-    has_block(after, other) == (has_block(before, other) != (other == at))
-  } by {
-    unfold has_block(after, other)
-    unfold has_block(before, other)
-    one_bit_flips(word_at(before, place), at / granule % 32, other / granule % 32)
-    cases other / 512 == at / 512
-  }
 }
 
 spec fn same_size_root_and_bits(before: [u8], after: [u8]) -> Bool {
