@@ -8,6 +8,7 @@
 // Each also adds to its page's wear, and a page that's worn out is saved whole, once for the frame.
 part proofs/pages
 
+import cost
 import ./copies { Copies }
 import ./links { Position, max_heap_size }
 
@@ -125,6 +126,9 @@ pub fn Pages.new(take bytes: List<u8>, history: History, first_frame: Size) -> P
 pub fn Pages.saved_pages(self) -> Int {
   @dirty.count + @dirtied - (@marks.first()?.dirtied else @dirtied)
 }
+
+// The number of pages that were written since the newest snapshot.
+pub spec fn Pages.dirty_pages(self) -> Int { @dirty.count }
 
 // No byte has changed, apart from any in from..to.
 pub spec fn same_outside(before: [u8], after: [u8], from: Int, to: Int) -> Bool {
@@ -313,6 +317,7 @@ pub fn Pages.snapshot(edit self) -> Int {
   claim @bytes == old @bytes and @history == old @history
   claim @frames == (old @frames)[@oldest_frame - old @oldest_frame..] + [@bytes]
   claim @has_no_window() and if (old self).is_valid() { @is_valid() }
+  claim cost.steps() <= (old self).dirty_pages()
 
   @close_window()
   spec before = self
