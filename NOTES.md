@@ -7,8 +7,6 @@
   within a heap, so there's no compaction.
 - SPEC.md has the ring "save only the pages that changed". That's taken to allow saving less than
   the whole of a changed page. `saved_pages()` counts a page whether all or part of it was saved.
-- Rule 7 doesn't hold of an arena's very first snapshot, which clears one byte for each page. That's
-  taken to be part of making the arena, which already costs its whole size.
 
 ## Rules that must always hold
 1. Rolling back gives me the heap of that frame byte for byte, free space included.

@@ -108,6 +108,7 @@ panic.
 - **A rollback restores every byte** of its frame, free space included. It's accepted for exactly
   the frames in `oldest_frame()..next_frame()`. A snapshot forgets a frame only when the history is
   full.
+- **A snapshot takes one step for each dirty page,** however large the heap is.
 - **Live blocks never overlap** each other or the bookkeeping. `allocate` gives a new block of zeros,
   of the size that was asked for. Neither it nor `free` changes another block or the root.
 - **Every access stays inside a live block.** A field is accepted exactly when it lies in one, even
@@ -126,8 +127,7 @@ panic.
   compared with a plain list of blocks. No proof says that an allocation ever succeeds.
 - `from_bytes` accepts the bytes of a real arena. The proofs say only that what it accepts is safe.
 - Snapshots hold only pages that were written, as compared with a plain version. A frame's cost
-  doesn't grow with the heap: test/heap_size.stet times the same frames on 64 KiB and 512 MiB. An
-  arena's very first snapshot is the exception, since it clears one byte for each page.
+  doesn't grow with the heap: test/heap_size.stet times the same frames on 64 KiB and 512 MiB.
 - Reads, writes, allocations and frees, including mistaken ones, give the same answers, failures and
   bytes as a plain version that checks every access from scratch. `from_bytes` accepts the same
   damaged heaps as that does.

@@ -6,6 +6,9 @@
 //
 // Most dirty pages have only a few bytes written, so a write saves just the pieces that it covers.
 // Each also adds to its page's wear, and a page that's worn out is saved whole, once for the frame.
+//
+// Until the first snapshot there's nothing to go back to, so a page that's written counts as saved
+// whole, and nothing is copied.
 part proofs/pages
 
 import cost
@@ -92,7 +95,7 @@ pub type Pages {
   // Writing in the window needs nothing more to be saved.
   claim @window == closed or @window.is_in_saved_page(@wear)
   claim @window.start == @window.key / (1 << 32) + @window.key % (1 << 32)
-  claim @dirty.count <= @dirty.pages.size and (@marks.is_empty() or @dirty.has_all(@wear))
+  claim @dirty.has_all(@wear)
 
 // Every byte of every frame can be restored. This isn't a claim on the type, since each program
 // that edits lent bytes would then have to prove it.
@@ -116,15 +119,15 @@ pub fn Pages.new(take bytes: List<u8>, history: History, first_frame: Size) -> P
   claim result.history == history
   claim result.oldest_frame == first_frame and result.next_frame == first_frame
 
-  // Until the first snapshot there's nothing to go back to, so no page needs saving.
-  wear = List.filled(bytes.size / page_size, saved_whole)
+  wear = List.filled(bytes.size / page_size, u8(0))
   dirty = DirtyList { pages: List.filled(wear.size + 1, u32(0)) }
   Pages { bytes, wear, dirty, history, oldest_frame: first_frame, next_frame: first_frame }
 }
 
 // The number of pages that the snapshots hold, in whole or in part, between them.
 pub fn Pages.saved_pages(self) -> Int {
-  @dirty.count + @dirtied - (@marks.first()?.dirtied else @dirtied)
+  oldest = @marks.first() else return 0
+  @dirty.count + @dirtied - oldest.dirtied
 }
 
 // The number of pages that were written since the newest snapshot.
@@ -249,15 +252,15 @@ simd fn Pages.save_field(edit self, at: Position, size: FieldSize) {
   }
 }
 
-inline fn Pages.save_piece(edit self, at: Position, cost: u8) {
-  require at < @bytes.size, cost <= max_wear
+inline fn Pages.save_piece(edit self, at: Position, extra_wear: u8) {
+  require at < @bytes.size, extra_wear <= max_wear
   claim @has_saved(old self, at - at % piece_size, at - at % piece_size + piece_size)
 
   page = at / page_size
   wear = @wear[page]
-  if wear <= max_wear - cost {
+  if wear <= max_wear - extra_wear and not @marks.is_empty() {
     spec before = self
-    @dirty.set_wear(edit @wear[..], page, wear, wear + cost)
+    @dirty.set_wear(edit @wear[..], page, wear, wear + extra_wear)
     piece = u32(at / piece_size)
     @pieces.push(@bytes, piece)
     spec after = Ring { ..before.ring(), pieces: @pieces }
@@ -280,7 +283,11 @@ fn Pages.save_range(edit self, from: Position, to: End, extra_wear: u8) {
     first = max(from, page * page_size) / piece_size
     end = (min(to, (page + 1) * page_size) + piece_size - 1) / piece_size
     worn = Int(wear) + end - first + extra_wear
-    if worn > max_wear { @save_page(page) } else { @save_run(page, u32(first), u32(end), u8(worn)) }
+    if worn > max_wear or @marks.is_empty() {
+      @save_page(page)
+    } else {
+      @save_run(page, u32(first), u32(end), u8(worn))
+    }
   }
 }
 
@@ -304,6 +311,7 @@ fn Pages.save_page(edit self, page: Size) {
 
   spec before = self
   @dirty.set_wear(edit @wear[..], page, @wear[page], saved_whole)
+  if @marks.is_empty() { return }
   @whole_pages.push(@bytes, u32(page))
   spec after = Ring { ..before.ring(), whole_pages: @whole_pages }
   proof page_added(before.ring(), before.wear, after, @wear, @bytes, page)
@@ -321,7 +329,7 @@ pub fn Pages.snapshot(edit self) -> Int {
 
   @close_window()
   spec before = self
-  if @marks.is_empty() { @wear.fill(0) } else { @dirtied += @dirty.clean(edit @wear[..]) }
+  @dirtied += @dirty.clean(edit @wear[..])
   if @marks.size == @history {
     @marks.pop_front()
     @oldest_frame += 1
