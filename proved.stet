@@ -13,6 +13,10 @@ pub fn overwrite(edit arena: Arena, block: Block, offset: Int, data: [u8]) fails
     arena.only_wrote(old arena, block, offset, data.size)
   }
 
+  claim if succeeds {
+    arena.bytes()[block.position + offset..][..data.size] == data
+  }
+
   spec before = arena
   spec at = block.position + offset
   arena.edit_bytes(block, offset, data.size).copy_from(data)

@@ -105,6 +105,7 @@ pub spec fn Arena.has_frames_of(self, other: Arena) -> Bool {
 // Makes an empty arena with no snapshots. Its size is rounded up to whole pages, and never changes.
 pub fn Arena.new(size: HeapSize, history: History) -> Arena {
   claim result.is_valid() and result.oldest_frame() == 0 and result.next_frame() == 0
+  claim result.history() == history and size <= result.bytes().size < size + page_size
 
   var heap = Pages(List.filled(size.round_up(page_size), u8(0)), history, 0)
   allocator.format(edit heap)
@@ -115,6 +116,8 @@ pub fn Arena.new(size: HeapSize, history: History) -> Arena {
 // good here too, but its snapshots aren't copied. The first snapshot here is `next_frame`.
 pub fn Arena.from_bytes(bytes: [u8], history: History, next_frame: Size = 0) -> Arena
     fails LoadError {
+  claim never panics
+  claim terminates
   claim if succeeds {
     result.is_valid() and result.bytes() == bytes and result.history() == history
   }
@@ -148,6 +151,8 @@ pub fn Arena.snapshot(edit self) -> Int {
 // again, and the later ones are forgotten, so the next snapshot is `frame + 1`.
 pub fn Arena.roll_back(edit self, frame: Int) fails RollbackError {
   claim succeeds == ((old self).oldest_frame() <= frame < (old self).next_frame())
+  claim if frame < (old self).oldest_frame() { fails :too_old }
+  claim if frame >= (old self).next_frame() { fails :not_saved }
   claim if fails { identical(self, old self) } else { @next_frame() == frame + 1 }
   claim @oldest_frame() == (old self).oldest_frame() and @history() == (old self).history()
   claim if succeeds and (old self).is_valid() { @bytes() == (old self).bytes_at(frame) }
@@ -199,6 +204,11 @@ pub inline fn Arena.is_live(self, block: Block) -> Bool {
 
 // The size that the block was allocated with.
 pub inline fn Arena.size_of(self, block: Block) -> Size fails AccessError {
+  claim succeeds == @is_live(block)
+  claim if succeeds {
+    @has_field(block, 0, result) and not @has_field(block, result, 1)
+  }
+
   if not @is_live(block) { fail :not_live }
   allocator.block_size(@pages.bytes, block.header())
 }
