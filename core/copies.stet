@@ -43,6 +43,7 @@ inline fn Copies.slot_of<size>(self, number: Int) -> Int {
 }
 
 pub inline fn Copies.push<size>(edit self, heap: [u8], piece: u32) {
+  require (Int(piece) + 1) * size <= heap.size
   claim @adds(old self, heap, piece, piece + 1)
 
   spec before = self
