@@ -40,6 +40,28 @@ test "one busy frame doesn't make the pool grow again each time around the ring"
   expect pages.whole_pages.capacity() == 16 and pages.pieces.capacity() == 4
 }
 
+// What the ring really holds. `saved_pages()` is only a count that's kept beside it.
+fn Pages.held_bytes(self) -> Int {
+  (@pieces.end() - @pieces.first) * piece_size
+    + (@whole_pages.end() - @whole_pages.first) * page_size
+}
+
+test "however often a page is written, it takes at most twice its size, and none before a snapshot" {
+  var pages = blank(3, 1)
+  frames = each(0, 1)
+  for _ in 0..frames { _ = pages.snapshot() }
+  (at, way) = (page_size + each(0, 15), each(0..3))
+  for _ in 0..1000 {
+    match way {
+      0 => pages.store32(at, 1)
+      1 => pages.writable(at, 100).fill(1)
+      else => pages.writable_field(page_size, 2 * page_size, at, 4).fill(1)
+    }
+  }
+
+  expect pages.saved_pages() == frames and pages.held_bytes() <= frames * 2 * page_size
+}
+
 test "a page that's saved by the piece in some frames and whole in others is undone to any of them" {
   var pages = blank(1, 4), kept = List<List<u8>>()
   for frame in 0..4 {
@@ -109,5 +131,6 @@ test "it agrees with a full copy of every frame" (
 
     expect pages.bytes == bytes
     expect pages.saved_pages() == kept.sum(full => full.written_since.size)
+    expect pages.held_bytes() <= pages.saved_pages() * 2 * page_size
   }
 }
