@@ -197,6 +197,18 @@ test "a copy has the same objects, and numbers its frames from where it's told" 
   expect moved.snapshot() == 900
 }
 
+test "a heap of any size opens as a copy, whether it's empty, full or in between" {
+  var arena = Arena(each(1..=40) * page_size, 1)
+  expect Arena.from_bytes(arena.bytes(), 1).bytes() == arena.bytes()
+  blocks = [arena.allocate(0), arena.allocate(arena.free_bytes() - 24), arena.allocate(0)]
+  expect arena.free_bytes() == 0
+  for block in blocks {
+    if each(false, true) { arena.free(block) }
+  }
+
+  expect Arena.from_bytes(arena.bytes(), 1).bytes() == arena.bytes()
+}
+
 test "bytes that aren't exactly one heap are refused" {
   bytes = copy Arena(4096, 1).bytes()
   expect Arena.from_bytes(bytes[each(1, 4096)..], 1) fails :not_a_heap
