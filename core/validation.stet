@@ -111,6 +111,7 @@ fn check_bins(bytes: [u8], gaps: Gaps) fails LoadError {
     invariant unlisted == unseen.size() and has_checked_bins(bytes, gaps.places, unseen, bin)
 
     is_marked = (bytes[bin_bits_at + bin / 8] >> (bin % 8)) % 2 == 1
+    proof bin_bit_is_read(bytes, bin)
     var current = if bin < bin_count { links.follow(bytes, first_gap_at(bin)) } else { none }
     if is_marked != (current is not none) { fail :damaged }
 

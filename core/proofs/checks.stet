@@ -150,6 +150,11 @@ proof fn walk_goes_on(
   }
 }
 
+proof fn bin_bit_is_read(bytes: [u8], bin: Int) {
+  require is_whole_pages(bytes), 0 <= bin < 64 * bin_words
+  claim has_bin_bit(bytes, bin) == ((bytes[bin_bits_at + bin / 8] >> (bin % 8)) % 2 == 1)
+}
+
 // The lists of the bins before `bin` have been checked, and have all the gaps that aren't `unseen`.
 spec fn has_checked_bins(bytes: [u8], gaps: SpecSet<Int>, unseen: SpecSet<Int>, bin: Int) -> Bool {
   (every done in 0..min(bin, bin_count) { starts_well(bytes, gaps, done) }) and every gap: Int {
@@ -204,6 +209,7 @@ proof fn list_goes_on(
 
   require has_checked_list(bytes, gaps, unseen, bin, last, gap),
     leads_well(bytes, gaps, bin, last, gap)
+  require has_bin_bit(bytes, bin) == (first_gap(bytes, bin) is not none)
 
   claim unseen.has(gap) and has_checked_list(bytes, gaps, unseen.without(gap), bin, gap, next)
 }

@@ -26,6 +26,7 @@ spec fn starts_well(bytes: [u8], gaps: SpecSet<Int>, bin: Int) -> Bool {
   opaque
 
   leads_well(bytes, gaps, bin, none, first_gap(bytes, bin))
+    and has_bin_bit(bytes, bin) == (first_gap(bytes, bin) is not none)
 }
 
 spec fn leads_well(bytes: [u8], gaps: SpecSet<Int>, bin: Int, from: Int?, to: Int?) -> Bool {
@@ -62,7 +63,7 @@ proof fn higher_bin_fits(span: Span, larger: Int) {
 
 proof fn lists_are_untouched(before: [u8], after: [u8], gaps: SpecSet<Int>, from: Int, to: Int) {
   require are_listed(before, gaps), changes_only(before, after, from, to)
-  require to <= first_gaps_at or from >= live_bits_at
+  require to <= bin_bits_at or from >= live_bits_at
   require every gap: Int {
     if gaps.has(gap) { gap + granule <= from or to <= gap }
   }

@@ -17,6 +17,12 @@ spec fn link_at(bytes: [u8], at: Int) -> Int? { target_of(at, word_at(bytes, at)
 
 spec fn first_gap(bytes: [u8], bin: Int) -> Int? { link_at(bytes, first_gaps_at + 4 * bin) }
 
+spec fn has_bin_bit(bytes: [u8], bin: Int) -> Bool {
+  opaque
+
+  0 <= bin and has_bit32(word_at(bytes, bin_bits_at + bin / 32 * 4), bin % 32)
+}
+
 spec fn bin_for(span: Int) -> Int {
   opaque
 
@@ -56,6 +62,12 @@ spec fn same_live_bits(before: [u8], after: [u8]) -> Bool {
   every at in 0..before.size { has_block(after, at) == has_block(before, at) }
 }
 
+spec fn same_bin_bits(before: [u8], after: [u8], flipped: Int?) -> Bool {
+  every bin in 0..bin_count {
+    has_bin_bit(after, bin) == (has_bin_bit(before, bin) != (flipped == bin))
+  }
+}
+
 // This is `same_outside`, with what follows from it.
 spec fn changes_only(before: [u8], after: [u8], from: Int, to: Int) -> Bool {
   same_outside(before, after, from, to)
@@ -63,6 +75,7 @@ spec fn changes_only(before: [u8], after: [u8], from: Int, to: Int) -> Bool {
       from - 4 < at < to or word_at(after, at) == word_at(before, at)
     })
     and (live_bits_at < to and from < top_size(before) or same_live_bits(before, after))
+    and (bin_bits_at < to and from < first_gaps_at or same_bin_bits(before, after, none))
 }
 
 proof fn rest_is_unchanged(before: [u8], after: [u8], from: Int, to: Int) {
@@ -93,6 +106,15 @@ proof fn one_block_flips(before: [u8], after: [u8], at: Int) {
   rest_is_unchanged(before, after, place, place + 4)
 }
 
+proof fn one_bin_flips(before: [u8], after: [u8], bin: Bin) {
+  spec place = bin_bits_at + bin / 32 * 4
+
+  require is_whole_pages(before), changes_only(before, after, place, place + 4)
+  require word_at(after, place) == word_at(before, place) ^ (u32(1) <<% (bin % 32))
+
+  claim same_bin_bits(before, after, bin)
+}
+
 spec fn same_size_root_and_bits(before: [u8], after: [u8]) -> Bool {
   after.size == before.size
     and word_at(after, root_at) == word_at(before, root_at)
@@ -111,7 +133,13 @@ spec fn unlists(before: [u8], after: [u8], gap: Int) -> Bool {
   previous = link_at(before, gap + previous_gap)
   if not is_slot_or_none(before, next) or not is_slot_or_none(before, previous) { return true }
 
+  is_last = next is none and previous is none
   same_size_root_and_bits(before, after)
+    and same_bin_bits(
+      before,
+      after,
+      if is_last { some(bin_for(word_at(before, gap))) } else { none },
+    )
     and (every at in 0..before.size {
       not is_slot(before, at)
         or word_at(after, at) == word_at(before, at)
@@ -139,6 +167,7 @@ spec fn lists(before: [u8], after: [u8], gap: Int, span: Int) -> Bool {
   if not is_slot_or_none(before, next) or next == gap { return true }
 
   same_size_root_and_bits(before, after)
+    and same_bin_bits(before, after, if next is none { some(bin_for(span)) } else { none })
     and (every at in 0..before.size {
       not is_slot(before, at)
         or word_at(after, at) == (if at == gap { span } else { word_at(before, at) })
@@ -164,4 +193,24 @@ spec fn lists(before: [u8], after: [u8], gap: Int, span: Int) -> Bool {
         or is_in_granule(at, next)
         or gap + span <= at < gap + span + header_size
     }
+}
+
+// What `next_bin_in_use` sees in one 64-bit word of the bins' bits.
+proof fn bins_are_masked(bytes: [u8], bin: Bin, index: Int, mask: u64, bits: u64) {
+  spec place = bin_bits_at + 8 * index
+
+  require bin / 64 <= index < bin_words, place + 8 <= bytes.size
+  require mask == if index == bin / 64 { ~u64(1) <<% (bin % 64) } else { u64.max_value() }
+  require bits == bytes.load_le64(place) & mask
+
+  claim every other in 64 * index..64 * index + 64 {
+    has_bit(bits, other - 64 * index) == (other > bin and has_bin_bit(bytes, other))
+  } by {
+    bit_of_halves(
+      bytes.load_le64(place),
+      word_at(bytes, place),
+      word_at(bytes, place + 4),
+      other - 64 * index,
+    )
+  }
 }
