@@ -12,7 +12,7 @@
 //
 // A live block has its size, the span of the gap just before it or 0, and then its contents. A gap
 // has its span, an unused word, and links to the next and the previous gap in its bin.
-part validation, proofs/words, proofs/lists, proofs/layout, proofs/checks
+part validation, proofs/words, proofs/lists, proofs/reach, proofs/layout, proofs/checks
 
 import ./bins { Bin, Span, bin_count, bin_of, granule }
 import ./links { Position, max_heap_size }
@@ -168,6 +168,10 @@ inline fn find_gap(bytes: [u8], span: Span) -> Int? {
     }
   }
 
+  claim every gaps: SpecSet<Int> {
+    if are_listed(bytes, gaps) and result is none { are_smaller(bytes, gaps, span) }
+  }
+
   // A block of the same size that was just freed is first in this bin, and its page is likely to be
   // dirty already.
   bin = bin_of(span)
@@ -190,17 +194,32 @@ inline fn find_gap(bytes: [u8], span: Span) -> Int? {
       higher_bin_fits(span, word_at(bytes, larger else 0))
     }
 
+    prove every gaps: SpecSet<Int> {
+      if are_listed(bytes, gaps) { larger is not none }
+    } by {
+      prove starts_well(bytes, gaps, higher)
+    }
+
     return larger
   }
 
   // Plain TLSF would give up here, though a later gap in this bin may fit.
+  spec var seen = SpecSet<Int>()
   while candidate is some(gap) and word(bytes, gap) < span {
+    invariant has_passed(bytes, span, seen, candidate)
     invariant every gaps: SpecSet<Int> {
       if are_listed(bytes, gaps) and candidate is some(gap) { gaps.has(gap) }
     }
 
     candidate = links.follow(bytes, gap + next_gap)
     prove candidate == link_at(bytes, gap + next_gap)
+    spec seen = seen.with_key(gap)
+  }
+
+  prove every gaps: SpecSet<Int> {
+    if are_listed(bytes, gaps) and candidate is none { are_smaller(bytes, gaps, span) }
+  } by {
+    search_misses_nothing(bytes, gaps, span, seen)
   }
 
   candidate

@@ -109,6 +109,7 @@ fn check_bins(bytes: [u8], gaps: Gaps) fails LoadError {
   var unlisted = gaps.count
   for bin in 0..64 * bin_words {
     invariant unlisted == unseen.size() and has_checked_bins(bytes, gaps.places, unseen, bin)
+    invariant has_seen_no_cycle(bytes, gaps.places, unseen)
 
     is_marked = (bytes[bin_bits_at + bin / 8] >> (bin % 8)) % 2 == 1
     proof bin_bit_is_read(bytes, bin)
@@ -120,6 +121,7 @@ fn check_bins(bytes: [u8], gaps: Gaps) fails LoadError {
     while current is some(gap) {
       invariant unlisted == unseen.size()
       invariant has_checked_list(bytes, gaps.places, unseen, bin, previous, current)
+      invariant has_seen_no_cycle(bytes, gaps.places, unseen)
       decreases unlisted
 
       if unlisted <= 0 or not 0 <= gap <= bytes.size - granule { fail :damaged }
@@ -130,6 +132,7 @@ fn check_bins(bytes: [u8], gaps: Gaps) fails LoadError {
       prove gaps.places.has(gap)
       prove bin_for(span) == bin
       proof list_goes_on(bytes, gaps.places, unseen, bin, previous, gap)
+      proof no_cycle_yet(bytes, gaps.places, unseen, gap)
       spec unseen = unseen.without(gap)
       unlisted -= 1
       previous = gap
@@ -139,6 +142,7 @@ fn check_bins(bytes: [u8], gaps: Gaps) fails LoadError {
   }
 
   if unlisted != 0 { fail :damaged }
+  proof no_cycle_is_left(bytes, gaps.places, unseen)
   proof layout_is_sound(bytes, gaps.places)
 }
 

@@ -213,3 +213,24 @@ proof fn list_goes_on(
 
   claim unseen.has(gap) and has_checked_list(bytes, gaps, unseen.without(gap), bin, gap, next)
 }
+
+// The check comes to each gap from the one that it links back to, so that can't close a cycle.
+spec fn has_seen_no_cycle(bytes: [u8], gaps: SpecSet<Int>, unseen: SpecSet<Int>) -> Bool {
+  opaque
+
+  every cycle: SpecSet<Int> {
+    if is_cycle(bytes, gaps, cycle) {
+      every gap: Int { not cycle.has(gap) or unseen.has(gap) }
+    }
+  }
+}
+
+proof fn no_cycle_yet(bytes: [u8], gaps: SpecSet<Int>, unseen: SpecSet<Int>, gap: Position) {
+  require has_seen_no_cycle(bytes, gaps, unseen), not links_back_into(bytes, unseen, gap)
+  claim has_seen_no_cycle(bytes, gaps, unseen.without(gap))
+}
+
+proof fn no_cycle_is_left(bytes: [u8], gaps: SpecSet<Int>, unseen: SpecSet<Int>) {
+  require has_seen_no_cycle(bytes, gaps, unseen), unseen.is_empty()
+  claim has_no_cycle(bytes, gaps)
+}

@@ -3,6 +3,7 @@ part of allocator
 
 spec fn are_listed(bytes: [u8], gaps: SpecSet<Int>) -> Bool {
   is_whole_pages(bytes)
+    and has_no_cycle(bytes, gaps)
     and (every gap: Int {
       not gaps.has(gap) or is_slot(bytes, gap) and is_linked(bytes, gaps, gap)
     })
@@ -73,6 +74,8 @@ proof fn lists_are_untouched(before: [u8], after: [u8], gaps: SpecSet<Int>, from
   prove every gap: Int {
     if gaps.has(gap) { is_linked(after, gaps, gap) }
   }
+
+  no_cycle_is_made(before, after, gaps, gaps)
 }
 
 proof fn gap_removed(before: [u8], after: [u8], gaps: SpecSet<Int>, gone: Position) {
@@ -94,6 +97,8 @@ proof fn gap_removed(before: [u8], after: [u8], gaps: SpecSet<Int>, gone: Positi
   } by {
     prove gaps.has(gap) and is_slot(before, gap)
   }
+
+  removing_makes_no_cycle(before, after, gaps, gone)
 }
 
 proof fn gap_added(before: [u8], after: [u8], gaps: SpecSet<Int>, added: Position, span: Int) {
@@ -126,4 +131,6 @@ proof fn gap_added(before: [u8], after: [u8], gaps: SpecSet<Int>, added: Positio
   } by {
     prove is_slot(before, gap)
   }
+
+  no_cycle_is_made(before, after, gaps, more)
 }
