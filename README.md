@@ -111,6 +111,8 @@ panic.
 - **A snapshot takes one step for each dirty page,** however large the heap is.
 - **Live blocks never overlap** each other or the bookkeeping. `allocate` gives a new block of zeros,
   of the size that was asked for. Neither it nor `free` changes another block or the root.
+- **Freed space is never lost.** An allocation is refused only if no run of unused bytes is long
+  enough for it, and `free_bytes` is all that the blocks and the bookkeeping don't take.
 - **Every access stays inside a live block.** A field is accepted exactly when it lies in one, even
   on the shortcut for the last block written. A link also has to be none or lead to a live block.
 - **A write changes only its own field,** and so does anything that's done with the bytes from
@@ -123,8 +125,6 @@ panic.
 
 ## What's only tested
 
-- An allocation is refused only when no gap fits it, and `free_bytes` is the gaps' total. These are
-  compared with a plain list of blocks. No proof says that an allocation ever succeeds.
 - `from_bytes` accepts the bytes of a real arena. The proofs say only that what it accepts is safe.
 - Snapshots hold only pages that were written, as compared with a plain version. A frame's cost
   doesn't grow with the heap: test/heap_size.stet times the same frames on 64 KiB and 512 MiB.

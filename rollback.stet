@@ -178,6 +178,7 @@ pub fn Arena.saved_pages(self) -> Int { @pages.saved_pages() }
 // Returns a new block of `size` zeros. It takes 8 bytes more than that, rounded up to 16.
 pub fn Arena.allocate(edit self, size: Size) -> Block fails OutOfSpace {
   claim if fails { identical(self, old self) }
+  claim if fails and (old self).is_valid() { allocator.has_no_room(@bytes(), size) }
   claim if succeeds and (old self).is_valid() {
     allocator.allocates((old self).bytes(), @bytes(), result.header(), size)
   }
@@ -214,7 +215,11 @@ pub inline fn Arena.size_of(self, block: Block) -> Size fails AccessError {
 }
 
 // The total size of the gaps between blocks.
-pub fn Arena.free_bytes(self) -> Size { allocator.free_bytes(@pages.bytes) }
+pub fn Arena.free_bytes(self) -> Size {
+  claim if @is_valid() { result == allocator.unused_size(@bytes()) }
+
+  allocator.free_bytes(@pages.bytes)
+}
 
 // Fields. An offset counts bytes from the start of the block, and needn't be aligned. Numbers are
 // little-endian on every machine.

@@ -12,7 +12,13 @@
 //
 // A live block has its size, the span of the gap just before it or 0, and then its contents. A gap
 // has its span, an unused word, and links to the next and the previous gap in its bin.
-part validation, proofs/words, proofs/lists, proofs/reach, proofs/layout, proofs/checks
+part validation
+part proofs/words
+part proofs/lists
+part proofs/reach
+part proofs/layout
+part proofs/space
+part proofs/checks
 
 import ./bins { Bin, Span, bin_count, bin_of, granule }
 import ./links { Position, max_heap_size }
@@ -56,6 +62,7 @@ pub fn format(edit pages: Pages) {
 // Returns the position of a new block whose contents are `size` zeros, or none if no gap fits it.
 pub fn allocate(edit pages: Pages, size: Size) -> Int? {
   claim if result is none { identical(pages, old pages) }
+  claim if is_sound(old pages.bytes) and result is none { has_no_room(old pages.bytes, size) }
   claim pages.can_undo(old pages)
   claim if is_sound(old pages.bytes) and result is some(block) {
     is_sound(pages.bytes) and allocates(old pages.bytes, pages.bytes, block, size)
@@ -64,8 +71,9 @@ pub fn allocate(edit pages: Pages, size: Size) -> Int? {
   spec before = pages.bytes
   span = span_for(size)
   room = free_bytes(pages.bytes)
-  if span > room { return none }
-  at: Position = try find_gap(pages.bytes, span)
+  found = if span <= room { find_gap(pages.bytes, span) } else { none }
+  proof if is_sound(before) and found is none { refusal_is_right(before, size) }
+  at: Position = try found
   pages.bytes.prefetch(at + span)
   set_top_word(edit pages, free_bytes_at, u32(room - span))
   spec counted = pages.bytes

@@ -23,6 +23,7 @@ data Gaps { count: Int, final_span: Int, places: ProofOnly<SpecSet<Int>> }
 spec fn Gaps.are_those_of(self, bytes: [u8]) -> Bool {
   @count == @places.size()
     and is_tiled(bytes, @places)
+    and has_right_total(bytes)
     and ends_with_gap(bytes, @places, bytes.size, @final_span)
 }
 
@@ -55,11 +56,13 @@ fn check_blocks(bytes: [u8], edit copied: List<u8>) -> Gaps fails LoadError {
   var at = blocks_start(bytes.size), last_gap = 0, gap_count = 0, gap_total = 0, live_count = 0
   while at < bytes.size {
     invariant at % granule == 0 and copied.size <= bytes.size and copied == bytes[..copied.size]
-    invariant at >= top_size(bytes) and has_walked(bytes, places, at, last_gap, live_count)
+    invariant at >= top_size(bytes)
+      and has_walked(bytes, places, at, last_gap, live_count, gap_total)
     invariant gap_count == places.size() and every gap: Int { gap < at or not places.has(gap) }
 
     spec earlier_gap = last_gap
     spec earlier_count = live_count
+    spec earlier_total = gap_total
     if at >= copied.size {
       copied.extend(bytes[copied.size..min(at + copy_ahead, bytes.size)])
     }
@@ -80,7 +83,7 @@ fn check_blocks(bytes: [u8], edit copied: List<u8>) -> Gaps fails LoadError {
       gap_total += span
     }
 
-    proof walk_goes_on(bytes, places, at, earlier_gap, earlier_count)
+    proof walk_goes_on(bytes, places, at, earlier_gap, earlier_count, earlier_total)
     spec places = if has_block(bytes, at) { places } else { places.with_key(at) }
     at += span
   }

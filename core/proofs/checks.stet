@@ -107,19 +107,22 @@ spec fn has_walked(
   to: Int,
   last_gap: Int,
   live_count: Int,
+  gap_total: Int,
 ) -> Bool {
   opaque
 
   live_count <= marked_before(bytes, to)
     and (live_count < marked_before(bytes, to)
       or to > bytes.size
-      or is_tiled_to(bytes, gaps, to, last_gap))
+      or is_tiled_to(bytes, gaps, to, last_gap)
+        and top_size(bytes) + used_before(bytes, to) + gap_total == to)
 }
 
 proof fn walk_starts(bytes: [u8]) {
-  claim has_walked(bytes, SpecSet<Int>(), top_size(bytes), 0, 0)
+  claim has_walked(bytes, SpecSet<Int>(), top_size(bytes), 0, 0, 0)
 
   marks_add_up(bytes, 0, top_size(bytes))
+  if marked_before(bytes, top_size(bytes)) == 0 { nothing_is_used(bytes, 0, top_size(bytes)) }
 }
 
 proof fn walk_goes_on(
@@ -128,22 +131,25 @@ proof fn walk_goes_on(
   at: Position,
   last_gap: Int,
   live_count: Int,
+  gap_total: Int,
 ) {
   spec is_block = has_block(bytes, at)
   spec end = end_of(bytes, at)
   spec more = if is_block { gaps } else { gaps.with_key(at) }
   spec span = if is_block { 0 } else { end - at }
 
-  require has_walked(bytes, gaps, at, last_gap, live_count), is_slot(bytes, at)
+  require has_walked(bytes, gaps, at, last_gap, live_count, gap_total), is_slot(bytes, at)
   require at < end, end % granule == 0
   require last_gap == if is_block { word_at(bytes, at + gap_before) } else { 0 }
 
-  claim has_walked(bytes, more, end, span, live_count + Int(is_block))
+  claim has_walked(bytes, more, end, span, live_count + Int(is_block), gap_total + span)
 
   prove marked_before(bytes, at + granule) == marked_before(bytes, at) + Int(is_block)
   marks_add_up(bytes, at + granule, end)
   if end <= bytes.size and live_count + Int(is_block) == marked_before(bytes, end) {
     prove is_tiled_to(bytes, gaps, at, last_gap)
+    nothing_is_used(bytes, at + granule, end)
+    prove used_before(bytes, end) + span == used_before(bytes, at) + end - at
     prove every other in 0..end {
       if has_tile(bytes, more, other) { was_walked(bytes, more, other, end, span) }
     }

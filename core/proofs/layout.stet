@@ -11,7 +11,7 @@ pub spec fn is_sound(bytes: [u8]) -> Bool {
 spec fn has_layout(bytes: [u8], gaps: SpecSet<Int>) -> Bool {
   opaque
 
-  are_listed(bytes, gaps) and is_tiled(bytes, gaps)
+  are_listed(bytes, gaps) and is_tiled(bytes, gaps) and has_right_total(bytes)
 }
 
 // A tile is a live block or a gap.
@@ -98,7 +98,7 @@ pub spec fn allocates(before: [u8], after: [u8], at: Int, size: Int) -> Bool {
 }
 
 proof fn layout_is_sound(bytes: [u8], gaps: SpecSet<Int>) {
-  require are_listed(bytes, gaps), is_tiled(bytes, gaps)
+  require are_listed(bytes, gaps), is_tiled(bytes, gaps), has_right_total(bytes)
   claim is_sound(bytes)
 }
 
@@ -154,6 +154,7 @@ pub proof fn writing_is_harmless(before: [u8], after: [u8], block: Position?, fr
       unfold meets_neighbors(after, gaps, at)
     }
 
+    total_stays_right(before, after, 0)
     layout_is_sound(after, gaps)
   }
 }
@@ -169,6 +170,7 @@ proof fn formatted(blank: [u8], titled: [u8], after: [u8]) {
   require is_whole_pages(blank), every byte in blank { byte == 0 }
   require same_outside(blank, titled, 0, bin_bits_at),
     lists(titled, after, start, blank.size - start)
+  require word_at(titled, free_bytes_at) == blank.size - start
 
   claim is_sound(after)
 
@@ -178,6 +180,7 @@ proof fn formatted(blank: [u8], titled: [u8], after: [u8]) {
 
   gap_added(titled, after, empty, start, blank.size - start)
   prove every at: Int { not has_block(after, at) }
+  nothing_is_used(after, 0, after.size)
   layout_is_sound(after, empty.with_key(start))
 }
 
@@ -277,6 +280,8 @@ proof fn allocated(
 
   require are_listed(before, gaps), is_tiled(before, gaps), gaps.has(at), middle <= end
   require changes_only(before, counted, free_bytes_at, bin_bits_at), unlists(counted, unlisted, at)
+  require has_right_total(before)
+  require word_at(counted, free_bytes_at) == word_at(before, free_bytes_at) - padded(size)
   require if middle < end {
     lists(unlisted, split, middle, end - middle)
   } else {
@@ -313,7 +318,7 @@ proof fn allocated(
   lists_are_untouched(split, zeroed, new_gaps, at, at + header_size + size)
   lists_are_untouched(zeroed, after, new_gaps, live_bits_at, top_size(before))
 
-  prove same_size_root_and_bits(before, zeroed)
+  prove same_sizes_root_and_bits(counted, zeroed)
   prove every other: Int {
     has_block(after, other) == (other == at or has_block(before, other))
   }
@@ -322,6 +327,7 @@ proof fn allocated(
 
   gap_is_alone(before, gaps, at)
   retiled(before, gaps, after, new_gaps, at, middle, end)
+  total_stays_right(before, after, at)
   layout_is_sound(after, new_gaps)
   prove every other in 0..before.size {
     if has_block(before, other) { same_contents(before, after, other) }
@@ -356,6 +362,8 @@ proof fn freed(
 
   require are_listed(before, gaps), is_tiled(before, gaps), has_block(before, at)
   require changes_only(before, counted, free_bytes_at, bin_bits_at), flips(counted, unmarked, at)
+  require has_right_total(before)
+  require word_at(counted, free_bytes_at) == word_at(before, free_bytes_at) + next - at
   require if start < at { unlists(unmarked, left, start) } else { left == unmarked }
   require if next < before.size and not has_block(left, next) {
     unlists(left, right, next) and end == next + word_at(left, next)
@@ -406,11 +414,16 @@ proof fn freed(
   prove same_tiles_outside(before, gaps, after, new_gaps, start, end, end - start)
   gap_is_alone(before, gaps, start)
   retiled(before, gaps, after, new_gaps, start, start, end)
+  total_stays_right(before, after, at)
   layout_is_sound(after, new_gaps)
   prove every other in 0..before.size {
     if has_block(before, other) and other != at { same_contents(before, after, other) }
   } by {
     contents_have_no_tile(before, gaps, other)
     prove end_of(before, other) <= start or end <= other
+
+    // The contents are followed a step at a time, which keeps this proof quick.
+    prove same_contents(before, unmarked, other)
+    prove same_contents(before, right, other)
   }
 }

@@ -39,7 +39,7 @@ spec fn leads_well(bytes: [u8], gaps: SpecSet<Int>, bin: Int, from: Int?, to: In
 
 // Nothing has changed but the lists.
 spec fn only_relinks(before: [u8], after: [u8], gaps: SpecSet<Int>) -> Bool {
-  same_size_root_and_bits(before, after)
+  same_sizes_root_and_bits(before, after)
     and (every at in 0..before.size {
       not is_slot(before, at)
         or word_at(after, at) == word_at(before, at)
@@ -107,7 +107,7 @@ proof fn gap_added(before: [u8], after: [u8], gaps: SpecSet<Int>, added: Positio
   require are_listed(before, gaps), not gaps.has(added), lists(before, after, added, span)
   require is_slot(before, added), span % granule == 0
 
-  claim are_listed(after, more) and same_size_root_and_bits(before, after)
+  claim are_listed(after, more) and same_sizes_root_and_bits(before, after)
   claim every at in 0..before.size {
     if is_slot(before, at) {
       word_at(after, at) == (if at == added { span } else { word_at(before, at) })

@@ -115,9 +115,10 @@ proof fn one_bin_flips(before: [u8], after: [u8], bin: Bin) {
   claim same_bin_bits(before, after, bin)
 }
 
-spec fn same_size_root_and_bits(before: [u8], after: [u8]) -> Bool {
+spec fn same_sizes_root_and_bits(before: [u8], after: [u8]) -> Bool {
   after.size == before.size
     and word_at(after, root_at) == word_at(before, root_at)
+    and word_at(after, free_bytes_at) == word_at(before, free_bytes_at)
     and same_live_bits(before, after)
 }
 
@@ -134,7 +135,7 @@ spec fn unlists(before: [u8], after: [u8], gap: Int) -> Bool {
   if not is_slot_or_none(before, next) or not is_slot_or_none(before, previous) { return true }
 
   is_last = next is none and previous is none
-  same_size_root_and_bits(before, after)
+  same_sizes_root_and_bits(before, after)
     and same_bin_bits(
       before,
       after,
@@ -166,7 +167,7 @@ spec fn lists(before: [u8], after: [u8], gap: Int, span: Int) -> Bool {
   if not is_slot(before, gap) or span % granule != 0 { return true }
   if not is_slot_or_none(before, next) or next == gap { return true }
 
-  same_size_root_and_bits(before, after)
+  same_sizes_root_and_bits(before, after)
     and same_bin_bits(before, after, if next is none { some(bin_for(span)) } else { none })
     and (every at in 0..before.size {
       not is_slot(before, at)
