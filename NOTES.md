@@ -1,6 +1,10 @@
 # Notes
 
 ## Open questions
+- Does SPEC.md's speed have to hold on a heap that has only small gaps left? There `allocate` may
+  look at every gap of about the block's size (see Speed in README.md). Giving up early would break
+  rule 6, and sorting the gaps would change the heap's bytes, against rule 5. An index outside the
+  heap would keep both, but every rollback would have to undo it too. For now, the search is slow.
 - SPEC.md asks that the heap work "wherever its bytes are copied". Stet has no raw addresses, so
   this is taken to mean two things: a copy of the bytes opens as a working arena with no link
   rewritten, and links can be followed in place at any offset of any buffer. Blocks never move

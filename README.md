@@ -99,6 +99,9 @@ Write one block's fields together where you can. The arena remembers the block t
 and its fields then take one comparison each. Changing blocks on every write costs about 8 ns a
 field. bench/odd_loads.stet times that, and other loads that are unlike a match.
 
+Leave the heap some room. Once no gap is an eighth larger than a block, `allocate` may look at every
+gap of about that size. With 15,000 of them, that takes 0.1 to 0.4 ms a call.
+
 ## What's proved
 
 These hold of every arena that comes from `Arena(…)` or `from_bytes`, after any calls. The claims are

@@ -94,6 +94,19 @@ fn churn() -> Int {
   arena.free_bytes() + arena.saved_pages()
 }
 
+// Each allocation looks at all 15,000 gaps, which share its bin but are 16 bytes too small.
+fn near_misses() -> Int {
+  var arena = Arena(8 << 20, 9), blocks = List<Block>(), refused = 0
+  for _ in 0..30_000 { blocks.push(arena.allocate(248)) }
+  _ = arena.allocate(arena.free_bytes() - 8)
+  for index in 0..blocks.size by 2 { arena.free(blocks[index]) }
+  for _ in 0..1000 {
+    _ = arena.allocate(264) catch _ { refused += 1 }
+  }
+
+  refused
+}
+
 fn deep_history() -> Int {
   var arena = Arena(1 << 20, 20_000), total = 0
   block = arena.allocate(1 << 19)
@@ -132,6 +145,7 @@ fn main() {
   time("100,000 scattered bytes in each frame", () => scattered_bytes(100_000, 100))
   time("reads alone", only_reads)
   time("allocating and freeing alone", churn)
+  time("1,000 allocations that nearly fit", near_misses)
   time("a history of 20,000", deep_history)
   time("copies of an empty heap", () => copies(0))
   time("copies of a heap with 250,000 gaps", () => copies(500_000))
