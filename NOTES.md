@@ -11,6 +11,10 @@
   within a heap, so there's no compaction.
 - SPEC.md has the ring "save only the pages that changed". That's taken to allow saving less than
   the whole of a changed page. `saved_pages()` counts a page whether all or part of it was saved.
+- Should a stale Block or link always be refused? Once another block is allocated at its place, it
+  leads to that one. Catching this needs a generation number in each link, which changes the format.
+- Should the root be followed in place too? `follow_link` needs a link's position, and the root's
+  isn't public, so a reader has to start from a Block that it already knows.
 
 ## Rules that must always hold
 1. Rolling back gives me the heap of that frame byte for byte, free space included.

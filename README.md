@@ -111,7 +111,8 @@ panic.
 - **A rollback restores every byte** of its frame, free space included. It's accepted for exactly
   the frames in `oldest_frame()..next_frame()`. A snapshot forgets a frame only when the history is
   full.
-- **A snapshot takes one step for each dirty page,** however large the heap is.
+- **A snapshot's work is limited by its dirty pages,** however large the heap is. By Stet's count,
+  it takes at most one step for each.
 - **Live blocks never overlap** each other or the bookkeeping. `allocate` gives a new block of zeros,
   of the size that was asked for. Neither it nor `free` changes another block or the root.
 - **Freed space is never lost.** An allocation is refused only if no run of unused bytes is long
@@ -124,13 +125,16 @@ panic.
   or `set_root` stored. They do in a copy too, and `follow_link` does for a block's links wherever
   in a buffer the copy is.
 - **A call that fails changes nothing.**
-- `from_bytes` changes no byte, and no bytes can make its check panic.
+- A new arena has the history that was asked for, and its size is rounded up by less than a page.
+- `from_bytes` changes no byte, and no bytes can make it panic or hang.
 
 ## What's only tested
 
-- `from_bytes` accepts the bytes of a real arena. The proofs say only that what it accepts is safe.
-- Snapshots hold only pages that were written, as compared with a plain version. A frame's cost
-  doesn't grow with the heap: test/heap_size.stet times the same frames on 64 KiB and 512 MiB.
+- `from_bytes` accepts the bytes of a real arena. The proofs say only that the rules above hold of
+  what it accepts.
+- Only pages that were written are dirty, as compared with a plain version, and the snapshots hold
+  at most twice their size. The cost of a write or a rollback doesn't grow with the heap:
+  test/heap_size.stet times the same frames on 64 KiB and 512 MiB.
 - Reads, writes, allocations and frees, including mistaken ones, give the same answers, failures and
   bytes as a plain version that checks every access from scratch. `from_bytes` accepts the same
   damaged heaps as that does.
