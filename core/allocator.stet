@@ -243,7 +243,6 @@ inline fn next_bin_in_use(bytes: [u8], bin: Bin) -> Bin? {
 
   var mask = ~u64(1) <<% (bin % 64)
   for index in bin / 64..bin_words {
-    invariant mask == if index == bin / 64 { ~u64(1) <<% (bin % 64) } else { u64.max_value() }
     invariant every higher in bin + 1..64 * index { not has_bin_bit(bytes, higher) }
 
     bits = bytes.load_le64(bin_bits_at + 8 * index) & mask
@@ -381,10 +380,8 @@ inline fn flip_bin_bit(edit pages: Pages, bin: Bin) {
   claim changes_only(old pages.bytes, pages.bytes, bin_bits_at, first_gaps_at)
   claim same_bin_bits(old pages.bytes, pages.bytes, bin)
 
-  spec before = pages.bytes
   at = bin_bits_at + bin / 32 * 4
   set_top_word(edit pages, at, pages.bytes.load_le32(at) ^ (u32(1) << (bin % 32)))
-  proof one_bin_flips(before, pages.bytes, bin)
 }
 
 inline fn live_bit(bytes: [u8], at: Size) -> u32 {

@@ -122,9 +122,10 @@ fn check_bins(bytes: [u8], gaps: Gaps) fails LoadError {
     var previous: Int? = none
     prove bin >= bin_count or current == first_gap(bytes, bin)
     while current is some(gap) {
-      invariant unlisted == unseen.size()
       invariant has_checked_list(bytes, gaps.places, unseen, bin, previous, current)
-      invariant has_seen_no_cycle(bytes, gaps.places, unseen)
+
+      // Each gap is counted once, as it's reached from its bin.
+      invariant unlisted == unseen.size() and has_seen_no_cycle(bytes, gaps.places, unseen)
       decreases unlisted
 
       if unlisted <= 0 or not 0 <= gap <= bytes.size - granule { fail :damaged }

@@ -144,12 +144,10 @@ proof fn walk_goes_on(
 
   claim has_walked(bytes, more, end, span, live_count + Int(is_block), gap_total + span)
 
-  prove marked_before(bytes, at + granule) == marked_before(bytes, at) + Int(is_block)
   marks_add_up(bytes, at + granule, end)
   if end <= bytes.size and live_count + Int(is_block) == marked_before(bytes, end) {
     prove is_tiled_to(bytes, gaps, at, last_gap)
     nothing_is_used(bytes, at + granule, end)
-    prove used_before(bytes, end) + span == used_before(bytes, at) + end - at
     prove every other in 0..end {
       if has_tile(bytes, more, other) { was_walked(bytes, more, other, end, span) }
     }

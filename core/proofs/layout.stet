@@ -154,7 +154,6 @@ pub proof fn writing_is_harmless(before: [u8], after: [u8], block: Position?, fr
       unfold meets_neighbors(after, gaps, at)
     }
 
-    total_stays_right(before, after, 0)
     layout_is_sound(after, gaps)
   }
 }
@@ -307,7 +306,6 @@ proof fn allocated(
 
   rest = gaps.without(at)
   new_gaps = if middle < end { rest.with_key(middle) } else { rest }
-  lists_are_untouched(before, counted, gaps, free_bytes_at, bin_bits_at)
   gap_removed(counted, unlisted, gaps, at)
   if middle < end {
     gap_added(unlisted, split, rest, middle, end - middle)
@@ -377,13 +375,12 @@ proof fn freed(
 
   prove fits_in_heap(before, at) and not gaps.has(at)
   prove (next == before.size or has_tile(before, gaps, next))
-      and (start == at or gaps.has(start) and end_of(before, start) == at) by {
-    unfold meets_neighbors(before, gaps, at)
-  }
+    and (start == at or gaps.has(start) and end_of(before, start) == at)
 
-  lists_are_untouched(before, counted, gaps, free_bytes_at, bin_bits_at)
   lists_are_untouched(counted, unmarked, gaps, live_bits_at, top_size(before))
   fewer = if start < at { gaps.without(start) } else { gaps }
+
+  // The gap before the block leaves its list, and then the one after it does.
   if start < at { gap_removed(unmarked, left, gaps, start) }
   prove are_listed(left, fewer) and only_relinks(unmarked, left, gaps)
   prove gaps.has(next) == (next < before.size and not has_block(left, next))
@@ -391,9 +388,7 @@ proof fn freed(
   if gaps.has(next) { gap_removed(left, right, fewer, next) }
   prove are_listed(right, rest) and only_relinks(unmarked, right, gaps)
   prove end == if gaps.has(next) { end_of(before, next) } else { next }
-  prove end == before.size or has_block(before, end) by {
-    unfold meets_neighbors(before, gaps, next)
-  }
+  prove end == before.size or has_block(before, end)
 
   prove is_slot(before, start) and end % granule == 0 and next <= end
   prove every gap: Int {
@@ -411,7 +406,6 @@ proof fn freed(
     has_block(after, other) == (other != at and has_block(before, other))
   }
 
-  prove same_tiles_outside(before, gaps, after, new_gaps, start, end, end - start)
   gap_is_alone(before, gaps, start)
   retiled(before, gaps, after, new_gaps, start, start, end)
   total_stays_right(before, after, at)

@@ -209,9 +209,7 @@ proof fn frame_added(
   require after.whole_pages.is_end_of(ring.whole_pages, after.first_page(0))
   claim after.is_valid(clean) and after.covers_changes_in(bytes)
 
-  prove every index in 0..after.newest() { after.undoes(index, bytes.size) } by {
-    if index + 1 < after.newest() { prove ring.undoes(index + forgotten, bytes.size) }
-  }
+  prove every index in 0..after.newest() { after.undoes(index, bytes.size) }
 }
 
 proof fn frame_undone(

@@ -40,12 +40,6 @@ proof fn no_cycle_is_made(before: [u8], after: [u8], gaps: SpecSet<Int>, more: S
   }
 
   claim has_no_cycle(after, more)
-
-  prove every cycle: SpecSet<Int> {
-    if is_cycle(after, more, cycle) { cycle.is_empty() }
-  } by {
-    cycle_is_empty(before, gaps, cycle)
-  }
 }
 
 proof fn removing_makes_no_cycle(before: [u8], after: [u8], gaps: SpecSet<Int>, gone: Position) {

@@ -78,7 +78,6 @@ proof fn gap_is_counted(bytes: [u8], gaps: SpecSet<Int>, gap: Position, at: Size
     >= if at <= gap { Int(word_at(bytes, gap)) } else { 0 }
 
   if at < bytes.size {
-    unfold meets_neighbors(bytes, gaps, at)
     nothing_is_used(bytes, at + granule, end_of(bytes, at))
     gap_is_counted(bytes, gaps, gap, end_of(bytes, at))
   }
@@ -88,7 +87,6 @@ proof fn gaps_are_within_total(bytes: [u8], gaps: SpecSet<Int>, span: Int) {
   require has_layout(bytes, gaps), word_at(bytes, free_bytes_at) < span
   claim are_smaller(bytes, gaps, span)
 
-  unfold has_layout(bytes, gaps)
   nothing_is_used(bytes, 0, top_size(bytes))
   prove every gap: Int {
     if gaps.has(gap) { word_at(bytes, gap) < span }
@@ -104,7 +102,6 @@ proof fn run_is_blocked(bytes: [u8], gaps: SpecSet<Int>, at: Size, from: Int, sp
   decreases bytes.size - at
   claim not is_unused(bytes, from, from + span)
 
-  unfold meets_neighbors(bytes, gaps, at)
   if end_of(bytes, at) <= from { run_is_blocked(bytes, gaps, end_of(bytes, at), from, span) }
 }
 
@@ -119,7 +116,6 @@ proof fn refusal_is_right(bytes: [u8], size: Size) {
   prove every gaps: SpecSet<Int> {
     if has_layout(bytes, gaps) { has_no_room(bytes, size) }
   } by {
-    unfold has_layout(bytes, gaps)
     if word_at(bytes, free_bytes_at) < padded(size) {
       gaps_are_within_total(bytes, gaps, padded(size))
     }

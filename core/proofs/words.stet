@@ -106,15 +106,6 @@ proof fn one_block_flips(before: [u8], after: [u8], at: Int) {
   rest_is_unchanged(before, after, place, place + 4)
 }
 
-proof fn one_bin_flips(before: [u8], after: [u8], bin: Bin) {
-  spec place = bin_bits_at + bin / 32 * 4
-
-  require is_whole_pages(before), changes_only(before, after, place, place + 4)
-  require word_at(after, place) == word_at(before, place) ^ (u32(1) <<% (bin % 32))
-
-  claim same_bin_bits(before, after, bin)
-}
-
 spec fn same_sizes_root_and_bits(before: [u8], after: [u8]) -> Bool {
   after.size == before.size
     and word_at(after, root_at) == word_at(before, root_at)
