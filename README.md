@@ -111,8 +111,6 @@ panic.
 - **A rollback restores every byte** of its frame, free space included. It's accepted for exactly
   the frames in `oldest_frame()..next_frame()`. A snapshot forgets a frame only when the history is
   full.
-- **A snapshot's work is limited by its dirty pages,** however large the heap is. By Stet's count,
-  it takes at most one step for each.
 - **Live blocks never overlap** each other or the bookkeeping. `allocate` gives a new block of zeros,
   of the size that was asked for. Neither it nor `free` changes another block or the root.
 - **Freed space is never lost.** An allocation is refused only if no run of unused bytes is long
@@ -133,8 +131,8 @@ panic.
 - `from_bytes` accepts the bytes of a real arena. The proofs say only that the rules above hold of
   what it accepts.
 - Only pages that were written are dirty, as compared with a plain version, and the snapshots hold
-  at most twice their size. The cost of a write or a rollback doesn't grow with the heap:
-  test/heap_size.stet times the same frames on 64 KiB and 512 MiB.
+  at most twice their size. A frame's cost doesn't grow with the heap: test/heap_size.stet times the
+  same frames on 64 KiB and 512 MiB, and test/first_snapshot.stet times an arena's first snapshot.
 - Reads, writes, allocations and frees, including mistaken ones, give the same answers, failures and
   bytes as a plain version that checks every access from scratch. `from_bytes` accepts the same
   damaged heaps as that does.

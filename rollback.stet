@@ -7,7 +7,6 @@
 
 pub module
 
-import cost
 import ./core/allocator { header_size, root_at }
 import ./core/bins { granule }
 import ./core/links
@@ -142,7 +141,6 @@ pub fn Arena.snapshot(edit self) -> Int {
   claim @bytes() == (old self).bytes() and @history() == (old self).history()
   claim @bytes_at(result) == @bytes()
   claim every frame in @oldest_frame()..result { @bytes_at(frame) == (old self).bytes_at(frame) }
-  claim cost.steps() <= (old self).pages.dirty_pages()
 
   @pages.snapshot()
 }

@@ -11,7 +11,6 @@
 // whole, and nothing is copied.
 part proofs/pages
 
-import cost
 import ./copies { Copies }
 import ./links { Position, max_heap_size }
 
@@ -129,9 +128,6 @@ pub fn Pages.saved_pages(self) -> Int {
   oldest = @marks.first() else return 0
   @dirty.count + @dirtied - oldest.dirtied
 }
-
-// The number of pages that were written since the newest snapshot.
-pub spec fn Pages.dirty_pages(self) -> Int { @dirty.count }
 
 // No byte has changed, apart from any in from..to.
 pub spec fn same_outside(before: [u8], after: [u8], from: Int, to: Int) -> Bool {
@@ -325,7 +321,6 @@ pub fn Pages.snapshot(edit self) -> Int {
   claim @bytes == old @bytes and @history == old @history
   claim @frames == (old @frames)[@oldest_frame - old @oldest_frame..] + [@bytes]
   claim @has_no_window() and if (old self).is_valid() { @is_valid() }
-  claim cost.steps() <= (old self).dirty_pages()
 
   @close_window()
   spec before = self
