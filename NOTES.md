@@ -1,20 +1,7 @@
 # Notes
 
 ## Open questions
-- Does SPEC.md's speed have to hold on a heap that has only small gaps left? There `allocate` may
-  look at every gap of about the block's size (see Speed in README.md). Giving up early would break
-  rule 6, and sorting the gaps would change the heap's bytes, against rule 5. An index outside the
-  heap would keep both, but every rollback would have to undo it too. For now, the search is slow.
-- SPEC.md asks that the heap work "wherever its bytes are copied". Stet has no raw addresses, so
-  this is taken to mean two things: a copy of the bytes opens as a working arena with no link
-  rewritten, and links can be followed in place at any offset of any buffer. Blocks never move
-  within a heap, so there's no compaction.
-- SPEC.md has the ring "save only the pages that changed". That's taken to allow saving less than
-  the whole of a changed page. `saved_pages()` counts a page whether all or part of it was saved.
-- Should a stale Block or link always be refused? Once another block is allocated at its place, it
-  leads to that one. Catching this needs a generation number in each link, which changes the format.
-- Should the root be followed in place too? `follow_link` needs a link's position, and the root's
-  isn't public, so a reader has to start from a Block that it already knows.
+None.
 
 ## Rules that must always hold
 1. Rolling back gives me the heap of that frame byte for byte, free space included.
@@ -27,6 +14,16 @@
    machine all agree, even if that has an earlier version of this package.
 6. Freed space is never lost: an allocation is refused only when no gap is large enough.
 7. A snapshot costs only the pages that were written, however large the heap is.
+8. Frames with the same bytes have the same checksum, whatever guesses, rollbacks, patches or copies
+   led to them.
+9. A frame's copy, and a spectator who applies the patch to that frame, have exactly the bytes that
+   rolling back to it would give.
+10. No patch, however it was made, can damage my arena's bookkeeping or its snapshots, and a refused
+    one changes nothing. No bytes given as a patch cause a crash or a hang.
+11. Asking for a copy, a checksum or a patch changes no byte, frame or saved-page count.
+12. After an arena's first checksum or patch, the rest cost only the pages that were written, however
+    large the heap is and however seldom I ask.
+13. The checksum's formula and the patch's format, which README.md gives, never change.
 
 ## Other rules
 - A new arena has no snapshot, and its first is frame 0.
@@ -39,3 +36,7 @@
 - A large `history` costs memory only as it fills. Memory for saved pages and pieces grows to about
   the most of each that the ring has held at once, and is then reused. A page can take up to twice
   its size in one frame, if pieces of it were saved before the whole was.
+- Blocks never move within a heap, so there's no compaction.
+- A patch's own damage is looked for first, then whether it fits, and then what it would leave. So a
+  crafted patch that would break the bookkeeping just doesn't fit a heap other than its start.
+- Applying a patch counts as writing only the pages that it lists.
