@@ -171,6 +171,12 @@ pub fn Arena.history(self) -> Int { @pages.history }
 // The number of pages that the snapshots hold, in whole or in part, between them.
 pub fn Arena.saved_pages(self) -> Int { @pages.saved_pages() }
 
+// Past frames. These take any frame that can be restored, and refuse others as `roll_back` does.
+// They change no byte or frame.
+
+// The heap's bytes as they were at a frame's snapshot, which `from_bytes` opens.
+pub fn Arena.copy_of(self, frame: Int) -> List<u8> fails RollbackError { @pages.copy_of(frame) }
+
 // Blocks
 
 // Returns a new block of `size` zeros. It takes 8 bytes more than that, rounded up to 16.

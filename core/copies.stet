@@ -150,15 +150,21 @@ pub inline fn Copies.restore_from<size>(edit self, number: Int, edit heap: [u8])
 
   claim @is_start_of(old self, number)
 
-  end = @end()
-  for each_copy in reverse number..end { @restore(each_copy, edit heap) }
-
+  @restore_run(number, @end(), edit heap)
   if number < @number_of_slot_0 {
     @number_of_slot_0 -= @origins.size
     @free_until = @origins.size
   }
 
   @end_slot = number - @number_of_slot_0
+}
+
+// Puts the copies in from..to back in the heap, newest first, and keeps them.
+pub inline fn Copies.restore_run<size>(self, from: Int, to: Int, edit heap: [u8]) {
+  proved require heap.size <= max_heap_size
+  claim every at in 0..heap.size { heap[at] == (@earliest(from, to, at) else (old heap)[at]) }
+
+  for each_copy in reverse from..to { @restore(each_copy, edit heap) }
 }
 
 inline fn Copies.restore<size>(self, number: Int, edit heap: [u8]) {

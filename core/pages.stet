@@ -362,9 +362,7 @@ pub fn Pages.roll_back(edit self, frame: Int) fails RollbackError {
     @is_valid() and @bytes == (old @frames)[frame - @oldest_frame]
   }
 
-  if frame < @oldest_frame { fail :too_old }
-  if frame >= @next_frame { fail :not_saved }
-
+  @check_frame(frame)
   @close_window()
   spec before = self
   spec ring = @ring()
@@ -404,6 +402,31 @@ pub fn Pages.roll_back(edit self, frame: Int) fails RollbackError {
     frames_dropped(ring, before.wear, after, @wear, target)
     prove @bytes == ring.frames[target]
   }
+}
+
+// Refuses a frame that can't be restored.
+pub fn Pages.check_frame(self, frame: Int) fails RollbackError {
+  if frame < @oldest_frame { fail :too_old }
+  if frame >= @next_frame { fail :not_saved }
+}
+
+// The bytes as they were at a frame's snapshot.
+pub fn Pages.copy_of(self, frame: Int) -> List<u8> fails RollbackError {
+  @check_frame(frame)
+  var bytes = copy @bytes
+  for index in reverse frame - @oldest_frame..@marks.size {
+    (start, end) = (@mark(index), @mark(index + 1))
+    @whole_pages.restore_run(start.whole_pages, end.whole_pages, edit bytes[..])
+    @pieces.restore_run(start.pieces, end.pieces, edit bytes[..])
+  }
+
+  bytes
+}
+
+// A frame's mark. The present comes after the newest frame.
+fn Pages.mark(self, index: Int) -> Mark {
+  if index < @marks.size { return @marks[index] }
+  Mark { pieces: @pieces.end(), whole_pages: @whole_pages.end(), dirtied: @dirtied + @dirty.count }
 }
 
 // Whether a page was clean is hard to predict, so it's always put in the list's next place, and

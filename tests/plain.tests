@@ -38,13 +38,19 @@ pub fn Plain.snapshot(edit self) -> Int {
 }
 
 pub fn Plain.roll_back(edit self, frame: Int) {
-  if frame >= @next_frame { fail RollbackError.not_saved }
-  index = @kept.find_where(kept => kept.number == frame) else fail RollbackError.too_old
+  index = @index_of(frame)
   @kept.truncate(index + 1)
   @kept[index].pages_written_since = Set()
   @bytes = @kept[index].bytes
   @next_frame = frame + 1
 }
+
+fn Plain.index_of(self, frame: Int) -> Int {
+  if frame >= @next_frame { fail RollbackError.not_saved }
+  @kept.find_where(kept => kept.number == frame) else fail RollbackError.too_old
+}
+
+pub fn Plain.copy_of(self, frame: Int) -> List<u8> { @kept[@index_of(frame)].bytes }
 
 pub fn Plain.forget_snapshots(edit self) { @kept.clear() }
 

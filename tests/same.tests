@@ -1,7 +1,7 @@
 // Makes the same calls on an arena and on the plain version, mistaken ones too, and expects the
 // same answers, the same failures and the same bytes.
 import random
-import rollback { AccessError, Arena, Block }
+import rollback { AccessError, Arena, Block, RollbackError }
 import ./plain { Plain }
 
 // `blocks` has the last few that were allocated, whether or not they're still live.
@@ -25,10 +25,15 @@ type Step =
   | snapshot
   | back(Distance)
   | relocate
+  | copy_frame(Distance)
 
-type Outcome<T: Owned> = answer(T) | refused(AccessError)
+type Outcome<T: Owned, Refusal: Owned> = answer(T) | refused(Refusal)
 
-fn outcome<T: Owned>(call: fn() -> T fails AccessError) -> Outcome<T> {
+fn outcome<T: Owned>(call: fn() -> T fails AccessError) -> Outcome<T, AccessError> {
+  :answer(call() catch refusal { return :refused(refusal) })
+}
+
+fn frame_outcome<T: Owned>(call: fn() -> T fails RollbackError) -> Outcome<T, RollbackError> {
   :answer(call() catch refusal { return :refused(refusal) })
 }
 
@@ -52,11 +57,12 @@ fn run(heap_size: Size, history: History, steps: [Step]) -> Twins {
         twins.write(block, offset, field, value)
       }
       :snapshot => expect twins.arena.snapshot() == twins.plain.snapshot()
-      :back(distance) => twins.roll_back(twins.arena.next_frame() - 1 - distance)
+      :back(distance) => twins.roll_back(twins.frame(distance))
       :relocate => {
         twins.arena = Arena.from_bytes(twins.arena.bytes(), history, twins.arena.next_frame())
         twins.plain.forget_snapshots()
       }
+      :copy_frame(distance) => twins.copy_frame(twins.frame(distance))
     }
 
     expect twins.arena.bytes() == twins.plain.bytes
@@ -70,6 +76,8 @@ fn run(heap_size: Size, history: History, steps: [Step]) -> Twins {
 }
 
 fn Twins.block(self) -> Block? { try @blocks.get(@current) }
+
+fn Twins.frame(self, distance: Distance) -> Int { @arena.next_frame() - 1 - distance }
 
 fn Twins.offset_of(self, place: Place, block: Block, last: Int) -> Int {
   match place {
@@ -104,6 +112,10 @@ fn Twins.roll_back(edit self, frame: Int) {
   }
 
   @arena.roll_back(frame)
+}
+
+fn Twins.copy_frame(self, frame: Int) {
+  expect frame_outcome(() => @arena.copy_of(frame)) == frame_outcome(() => @plain.copy_of(frame))
 }
 
 fn Field.size(self) -> Size {
@@ -170,13 +182,14 @@ fn random_steps(seed: u32, count: Size) -> List<Step> {
       else => :onward(i8(rng.between(-30, 70)))
     }
 
-    match rng.below(32) {
+    match rng.below(33) {
       0..=2 => Step.allocate(rng.below(5001) >> rng.below(8))
       3..=6 => :choose(u8(rng.below(256)))
       7..=8 => :free
       9..=13 => :read(field, place)
       14..=27 => :write(field, place, u8(rng.below(256)))
       28..=30 => :snapshot
+      31 => :copy_frame(rng.below(8) - 1)
       else => if rng.below(8) == 0 { :relocate } else { :back(rng.below(8) - 1) }
     }
   })
