@@ -69,6 +69,26 @@ A block that isn't live, a field outside its block and a link to no live block a
   target, and after a rollback, find your objects from `root()`.
 - Copying a link's bytes to another field changes where it leads. Use `get_link` and `set_link`.
 
+## Formats
+
+Later versions must keep these. Numbers are little-endian, and a *piece* is an aligned 16 bytes.
+
+**The checksum.** Pad the bytes with zeros to a whole number of pieces, which a heap already is.
+Piece `i`, counting from 0, is two 64-bit numbers, `low` and then `high`. All arithmetic is unsigned,
+and modulo 2^64.
+
+```text
+mix(z):   z = (z xor (z >> 30)) * 0xbf58476d1ce4e5b9
+          z = (z xor (z >> 27)) * 0x94d049bb133111eb
+          return z xor (z >> 31)
+
+key(i)    = (i + 1) * 0x9e3779b97f4a7c15
+term(i)   = mix((mix(low xor key(i)) + key(i)) xor high)
+checksum  = the number of bytes before padding + the sum of every term(i)
+```
+
+The 8 bytes of `rollback` give 0xc17bc41a30af4807. The checksum catches accidents, but not forgery.
+
 ## The demo
 
 demo/ plays a small fight between two peers whose buttons arrive up to 8 frames late, and checks

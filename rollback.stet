@@ -9,6 +9,7 @@ pub module
 
 import ./core/allocator { header_size, root_at }
 import ./core/bins { granule }
+import ./core/checksums
 import ./core/links
 import ./core/pages { FieldSize, Pages, same_outside }
 
@@ -128,8 +129,11 @@ pub fn Arena.from_bytes(bytes: [u8], history: History, next_frame: Size = 0) -> 
   Arena { pages: Pages(allocator.checked_copy(bytes), history, next_frame) }
 }
 
-// The whole heap: blocks, free space and bookkeeping. Hash it to check that two players agree.
+// The whole heap: blocks, free space and bookkeeping.
 pub fn Arena.bytes(self) -> [u8] { @pages.bytes }
+
+// The checksum of a heap's plain bytes, or of any others. It catches accidents, but not forgery.
+pub fn checksum(bytes: [u8]) -> u64 { checksums.of_bytes(bytes) }
 
 // Frames
 
