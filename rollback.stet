@@ -9,7 +9,7 @@ pub module
 
 import ./core/allocator { header_size, root_at }
 import ./core/bins { granule }
-import ./core/checksums
+import ./core/checksums { Checksums }
 import ./core/links
 import ./core/pages { FieldSize, Pages, same_outside }
 
@@ -59,7 +59,7 @@ fn Block.header(self) -> Int { @position - header_size }
 
 inline fn block_with_header(at: Int) -> Block { Block { position: at + header_size } }
 
-pub type Arena { pages: Pages }
+pub type Arena { pages: Pages, checksums: Checksums = Checksums() }
   // proved.stet says the same of `edit_bytes`, whatever is written to the bytes that it lends.
   claim every pub method except [edit_bytes] {
     if (old self).is_valid() { @is_valid() }
@@ -146,6 +146,7 @@ pub fn Arena.snapshot(edit self) -> Int {
   claim @bytes_at(result) == @bytes()
   claim every frame in @oldest_frame()..result { @bytes_at(frame) == (old self).bytes_at(frame) }
 
+  @checksums.before_snapshot(@pages)
   @pages.snapshot()
 }
 
@@ -162,6 +163,8 @@ pub fn Arena.roll_back(edit self, frame: Int) fails RollbackError {
     @bytes_at(kept) == (old self).bytes_at(kept)
   }
 
+  @pages.check_frame(frame)
+  @checksums.before_rollback(@pages, frame)
   @pages.roll_back(frame)
 }
 
@@ -180,6 +183,13 @@ pub fn Arena.saved_pages(self) -> Int { @pages.saved_pages() }
 
 // The heap's bytes as they were at a frame's snapshot, which `from_bytes` opens.
 pub fn Arena.copy_of(self, frame: Int) -> List<u8> fails RollbackError { @pages.copy_of(frame) }
+
+// The `checksum` of a frame's bytes. An arena's first checksum or patch reads the whole heap. After
+// that, each snapshot keeps the checksum up to date from the pages that were written.
+pub fn Arena.checksum_of(edit self, frame: Int) -> u64 fails RollbackError {
+  @pages.check_frame(frame)
+  @checksums.of_frame(@pages, frame)
+}
 
 // Blocks
 

@@ -1,7 +1,7 @@
 // A checksum is a sum with a term for each piece of the bytes, so it can follow a change to a few
 // pieces without reading the rest. README.md gives the formula, which must never change.
 import splitmix { mix }
-import ./pages { piece_size }
+import ./pages { Comparison, Pages, piece_size, pieces_per_page }
 
 // The checksum of any bytes. The last piece is padded with zeros.
 pub fn of_bytes(bytes: [u8]) -> u64 {
@@ -23,4 +23,55 @@ inline fn term(piece: Size, contents: [u8]) -> u64 {
 
   key = u64(piece + 1) *% splitmix.increment
   mix((mix(contents.load_le64(0) ^ key) +% key) ^ contents.load_le64(8))
+}
+
+// What has to be added to one frame's checksum to get the other's.
+fn difference(comparison: Comparison) -> u64 {
+  var sum: u64 = 0
+  for page, from in comparison.from {
+    to = comparison.to[page]
+    for index in 0..pieces_per_page {
+      (before, after) = (from.chunk(index, piece_size), to.chunk(index, piece_size))
+      piece = page * pieces_per_page + index
+      if before != after { sum = sum +% term(piece, after) -% term(piece, before) }
+    }
+  }
+
+  sum
+}
+
+// The checksums of the last few frames, ending with the newest. It's empty until one is asked for,
+// so a game that never asks pays nothing. From then on it always has the newest frame's, so the
+// whole heap is never read again.
+pub type Checksums { known: Deque<u64> = Deque() }
+
+pub fn Checksums.new() -> Checksums { Checksums {} }
+
+pub fn Checksums.of_frame(edit self, pages: Pages, frame: Int) -> u64 {
+  require pages.oldest_frame <= frame < pages.next_frame
+
+  if @known.is_empty() {
+    to_newest = difference(pages.compare(pages.next_frame, pages.next_frame - 1))
+    @known.push_back(of_bytes(pages.bytes) +% to_newest)
+  }
+
+  first = pages.next_frame - @known.size
+  if frame >= first { return @known[frame - first] }
+  @known[0] +% difference(pages.compare(first, frame))
+}
+
+pub inline fn Checksums.before_snapshot(edit self, pages: Pages) {
+  newest = @known.last() else return
+  present = newest +% difference(pages.compare(pages.next_frame - 1, pages.next_frame))
+  if @known.size == pages.history { @known.pop_front() }
+  @known.push_back(present)
+}
+
+pub inline fn Checksums.before_rollback(edit self, pages: Pages, frame: Int) {
+  require pages.oldest_frame <= frame < pages.next_frame
+
+  if @known.is_empty() { return }
+  restored = @of_frame(pages, frame)
+  for _ in 0..min(pages.next_frame - frame, @known.size) { @known.pop_back() }
+  @known.push_back(restored)
 }

@@ -42,6 +42,13 @@ inline fn Copies.slot_of<size>(self, number: Int) -> Int {
   if slot < 0 { slot + @origins.size } else { slot }
 }
 
+// Where in the heap a copy came from.
+pub inline fn Copies.position_of<size>(self, number: Int) -> Int {
+  Int(@origins[@slot_of(number)]) * size
+}
+
+pub inline fn Copies.contents_of<size>(self, number: Int) -> [u8] { @contents[@slot_of(number)] }
+
 pub inline fn Copies.push<size>(edit self, heap: [u8], piece: u32) {
   require (Int(piece) + 1) * size <= heap.size
   claim @adds(old self, heap, piece, piece + 1)

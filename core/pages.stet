@@ -9,6 +9,7 @@
 //
 // Until the first snapshot there's nothing to go back to, so a page that's written counts as saved
 // whole, and nothing is copied.
+part comparing
 part proofs/pages
 
 import ./copies { Copies }

@@ -222,3 +222,21 @@ fn Plain.flip_bit(edit self, bits_at: Int, index: Int) {
   at = bits_at + index / 8
   @write(at, [@bytes[at] ^ (u8(1) << (index % 8))])
 }
+
+// README.md's formula, worked out from all the bytes each time.
+pub fn checksum(bytes: [u8]) -> u64 {
+  padded = concat([bytes, [u8(0); 15]])
+  var sum = u64(bytes.size)
+  for i in 0..bytes.size.ceil_div(16) {
+    key = u64(i + 1) *% 0x9e37_79b9_7f4a_7c15
+    sum = sum +% mix((mix(padded.load_le64(16 * i) ^ key) +% key) ^ padded.load_le64(16 * i + 8))
+  }
+
+  sum
+}
+
+fn mix(n: u64) -> u64 {
+  var z = (n ^ (n >> 30)) *% 0xbf58_476d_1ce4_e5b9
+  z = (z ^ (z >> 27)) *% 0x94d0_49bb_1331_11eb
+  z ^ (z >> 31)
+}

@@ -26,6 +26,7 @@ type Step =
   | back(Distance)
   | relocate
   | copy_frame(Distance)
+  | checksum(Distance)
 
 type Outcome<T: Owned, Refusal: Owned> = answer(T) | refused(Refusal)
 
@@ -63,6 +64,7 @@ fn run(heap_size: Size, history: History, steps: [Step]) -> Twins {
         twins.plain.forget_snapshots()
       }
       :copy_frame(distance) => twins.copy_frame(twins.frame(distance))
+      :checksum(distance) => twins.checksum(twins.frame(distance))
     }
 
     expect twins.arena.bytes() == twins.plain.bytes
@@ -116,6 +118,11 @@ fn Twins.roll_back(edit self, frame: Int) {
 
 fn Twins.copy_frame(self, frame: Int) {
   expect frame_outcome(() => @arena.copy_of(frame)) == frame_outcome(() => @plain.copy_of(frame))
+}
+
+fn Twins.checksum(edit self, frame: Int) {
+  expect frame_outcome(() => @arena.checksum_of(frame))
+    == frame_outcome(() => plain.checksum(@plain.copy_of(frame)))
 }
 
 fn Field.size(self) -> Size {
@@ -182,7 +189,7 @@ fn random_steps(seed: u32, count: Size) -> List<Step> {
       else => :onward(i8(rng.between(-30, 70)))
     }
 
-    match rng.below(33) {
+    match rng.below(34) {
       0..=2 => Step.allocate(rng.below(5001) >> rng.below(8))
       3..=6 => :choose(u8(rng.below(256)))
       7..=8 => :free
@@ -190,6 +197,7 @@ fn random_steps(seed: u32, count: Size) -> List<Step> {
       14..=27 => :write(field, place, u8(rng.below(256)))
       28..=30 => :snapshot
       31 => :copy_frame(rng.below(8) - 1)
+      32 => :checksum(rng.below(8) - 1)
       else => if rng.below(8) == 0 { :relocate } else { :back(rng.below(8) - 1) }
     }
   })

@@ -1,0 +1,65 @@
+// Finds how two frames differ without rolling back, by undoing frames in copies of a few pages.
+part of pages
+
+pub const pieces_per_page = page_size / piece_size
+
+// Some of the heap's pages, by their numbers.
+pub type Excerpt = Map<Int, [u8; page_size]>
+
+// The same pages in two frames, which agree everywhere else.
+pub data Comparison { from: Excerpt, to: Excerpt }
+
+// Compares two frames, in either order, by the pages that were written between them. Here
+// `next_frame` stands for the present bytes.
+pub fn Pages.compare(self, from: Int, to: Int) -> Comparison {
+  require @oldest_frame <= from <= @next_frame, @oldest_frame <= to <= @next_frame
+
+  (earlier, later) = (min(from, to) - @oldest_frame, max(from, to) - @oldest_frame)
+  var excerpt = @pages_written(@mark(earlier), @mark(later))
+  if excerpt.is_empty() { return Comparison { from: Map(), to: Map() } }
+
+  @undo_in(edit excerpt, later, @marks.size)
+  after = copy excerpt
+  @undo_in(edit excerpt, earlier, later)
+  if from < to {
+    Comparison { from: excerpt, to: after }
+  } else {
+    Comparison { from: after, to: excerpt }
+  }
+}
+
+// The pages that were written between two marks, as they are at present.
+fn Pages.pages_written(self, start: Mark, end: Mark) -> Excerpt {
+  var excerpt = Excerpt()
+  excerpt.reserve(min(end.dirtied - start.dirtied, @wear.size))
+  add_pages(edit excerpt, @bytes, @whole_pages, start.whole_pages, end.whole_pages)
+  add_pages(edit excerpt, @bytes, @pieces, start.pieces, end.pieces)
+  excerpt
+}
+
+fn add_pages<size>(edit excerpt: Excerpt, bytes: [u8], saved: Copies<size>, from: Int, to: Int) {
+  for number in from..to {
+    page = saved.position_of(number) / page_size
+    if not excerpt.has(page) {
+      excerpt.get_or_insert(page, [0; page_size]).copy_from(bytes.chunk(page, page_size))
+    }
+  }
+}
+
+// Undoes the frames whose marks are in from..to, in just the pages that the excerpt has.
+fn Pages.undo_in(self, edit excerpt: Excerpt, from: Int, to: Int) {
+  for index in reverse from..to {
+    (start, end) = (@mark(index), @mark(index + 1))
+    restore_in(edit excerpt, @whole_pages, start.whole_pages, end.whole_pages)
+    restore_in(edit excerpt, @pieces, start.pieces, end.pieces)
+  }
+}
+
+fn restore_in<size>(edit excerpt: Excerpt, saved: Copies<size>, from: Int, to: Int) {
+  for number in reverse from..to {
+    at = saved.position_of(number)
+    if edit excerpt.get(at / page_size) is some(page) {
+      page[at % page_size..][..size].copy_from(saved.contents_of(number))
+    }
+  }
+}
