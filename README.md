@@ -89,6 +89,18 @@ checksum  = the number of bytes before padding + the sum of every term(i)
 
 The 8 bytes of `rollback` give 0xc17bc41a30af4807. The checksum catches accidents, but not forgery.
 
+**A patch** takes 36 bytes, plus 20 for each piece in which its start and its end differ.
+
+| At | Bytes | What |
+|-|-|-|
+| 0 | 4 | The letters `RBP1` |
+| 4 | 4 | The heap's size |
+| 8 | 8 | The start's checksum |
+| 16 | 8 | The end's checksum |
+| 24 | 4 | `n`, the number of pieces that differ |
+| 28 | 20 × `n` | For each of those, in ascending order: its number `i` in 4 bytes, and the end's 16 bytes |
+| 28 + 20 × `n` | 8 | The checksum of all the patch's bytes before this |
+
 ## The demo
 
 demo/ plays a small fight between two peers whose buttons arrive up to 8 frames late, and checks

@@ -12,6 +12,7 @@ import ./core/bins { granule }
 import ./core/checksums { Checksums }
 import ./core/links
 import ./core/pages { FieldSize, Pages, same_outside }
+import ./core/patches
 
 // Changes are tracked in pages of this many bytes.
 pub const page_size = pages.page_size
@@ -189,6 +190,15 @@ pub fn Arena.copy_of(self, frame: Int) -> List<u8> fails RollbackError { @pages.
 pub fn Arena.checksum_of(edit self, frame: Int) -> u64 fails RollbackError {
   @pages.check_frame(frame)
   @checksums.of_frame(@pages, frame)
+}
+
+// The bytes that turn one frame into another, which may be later, earlier or the same. They take 36
+// bytes, plus 20 for each aligned 16 in which the frames differ.
+pub fn Arena.patch(edit self, from: Int, to: Int) -> List<u8> fails RollbackError {
+  @pages.check_frame(from)
+  @pages.check_frame(to)
+  (start, end) = (@checksums.of_frame(@pages, from), @checksums.of_frame(@pages, to))
+  patches.encode(@pages.bytes.size, start, end, @pages.compare(from, to))
 }
 
 // Blocks

@@ -30,6 +30,7 @@ test "asking about past frames keeps them, and the writes since the last snapsho
   expect health_of_opponent(Arena.from_bytes(fight.copy_of(1), 1)) == 91
   sums = [0, 1, 2].map(frame => fight.checksum_of(frame))
   expect Set.of(sums).size == 3 and sums == [0, 1, 2].map(frame => checksum(fight.copy_of(frame)))
+  _ = fight.patch(0, 2)
 
   expect fight.get_i32(bo, health) == 50 and fight.saved_pages() == pages
   frame = each(0..3)
@@ -37,7 +38,7 @@ test "asking about past frames keeps them, and the writes since the last snapsho
   expect fight.get_i32(bo, health) == [100, 91, 99][frame]
 }
 
-test "a frame's checksum doesn't depend on the history or on guesses that were undone" {
+test "checksums and patches don't depend on the history or on guesses that were undone" {
   var (fight, _, bo) = the_fight()
   var first = Arena.from_bytes(fight.copy_of(0), 2), second = Arena.from_bytes(fight.copy_of(0), 9)
   expect first.snapshot() == 0 and second.snapshot() == 0
@@ -51,6 +52,7 @@ test "a frame's checksum doesn't depend on the history or on guesses that were u
   expect first.snapshot() == 1 and second.snapshot() == 1
   expect first.checksum_of(1) == fight.checksum_of(2)
   expect second.checksum_of(1) == fight.checksum_of(2)
+  expect first.patch(0, 1) == second.patch(0, 1) and first.patch(0, 1).size <= 88
 }
 
 test "frames are refused as a rollback refuses them" {
@@ -73,7 +75,13 @@ test "frames are refused as a rollback refuses them" {
     expect arena.checksum_of(frame) fails :not_saved
   }
 
+  expect arena.patch(1, 5) fails :too_old
+  expect arena.patch(5, 1) fails :not_saved
+  expect arena.patch(3, 1) fails :too_old
+  expect arena.patch(3, 5) fails :not_saved
+
   arena.roll_back(3)
+  expect arena.patch(3, 4) fails :not_saved
   expect arena.copy_of(4) fails :not_saved
   expect arena.checksum_of(4) fails :not_saved
 }
@@ -83,6 +91,7 @@ test "a write that's put back changes nothing, but values that change places do"
   fight.set_i32(bo, health, 5)
   fight.set_i32(bo, health, 99)
   expect fight.snapshot() == 3 and fight.checksum_of(3) == fight.checksum_of(2)
+  expect fight.patch(2, 3).size <= 64
 
   fight.set_i32(bo, health, fight.get_i32(ana, health))
   fight.set_i32(ana, health, 99)

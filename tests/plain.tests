@@ -235,6 +235,28 @@ pub fn checksum(bytes: [u8]) -> u64 {
   sum
 }
 
+// README.md's format, for any two heaps of one size.
+pub fn patch(start: [u8], end: [u8]) -> List<u8> {
+  var changes = List<List<u8>>()
+  for at in 0..start.size by 16 {
+    if start[at..at + 16] != end[at..at + 16] {
+      changes.push(concat([u32(at / 16).le_bytes(), end[at..at + 16]]))
+    }
+  }
+
+  sealed(concat([
+    "RBP1",
+    u32(start.size).le_bytes(),
+    checksum(start).le_bytes(),
+    checksum(end).le_bytes(),
+    u32(changes.size).le_bytes(),
+    changes.join([]),
+  ]))
+}
+
+// Ends a patch with its own checksum.
+pub fn sealed(body: [u8]) -> List<u8> { concat([body, checksum(body).le_bytes()]) }
+
 fn mix(n: u64) -> u64 {
   var z = (n ^ (n >> 30)) *% 0xbf58_476d_1ce4_e5b9
   z = (z ^ (z >> 27)) *% 0x94d0_49bb_1331_11eb

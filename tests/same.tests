@@ -27,6 +27,7 @@ type Step =
   | relocate
   | copy_frame(Distance)
   | checksum(Distance)
+  | patch(Distance, Distance)
 
 type Outcome<T: Owned, Refusal: Owned> = answer(T) | refused(Refusal)
 
@@ -65,6 +66,7 @@ fn run(heap_size: Size, history: History, steps: [Step]) -> Twins {
       }
       :copy_frame(distance) => twins.copy_frame(twins.frame(distance))
       :checksum(distance) => twins.checksum(twins.frame(distance))
+      :patch(from, to) => twins.patch(twins.frame(from), twins.frame(to))
     }
 
     expect twins.arena.bytes() == twins.plain.bytes
@@ -123,6 +125,11 @@ fn Twins.copy_frame(self, frame: Int) {
 fn Twins.checksum(edit self, frame: Int) {
   expect frame_outcome(() => @arena.checksum_of(frame))
     == frame_outcome(() => plain.checksum(@plain.copy_of(frame)))
+}
+
+fn Twins.patch(edit self, from: Int, to: Int) {
+  expect frame_outcome(() => @arena.patch(from, to))
+    == frame_outcome(() => plain.patch(@plain.copy_of(from), @plain.copy_of(to)))
 }
 
 fn Field.size(self) -> Size {
@@ -189,7 +196,7 @@ fn random_steps(seed: u32, count: Size) -> List<Step> {
       else => :onward(i8(rng.between(-30, 70)))
     }
 
-    match rng.below(34) {
+    match rng.below(35) {
       0..=2 => Step.allocate(rng.below(5001) >> rng.below(8))
       3..=6 => :choose(u8(rng.below(256)))
       7..=8 => :free
@@ -198,6 +205,7 @@ fn random_steps(seed: u32, count: Size) -> List<Step> {
       28..=30 => :snapshot
       31 => :copy_frame(rng.below(8) - 1)
       32 => :checksum(rng.below(8) - 1)
+      33 => :patch(rng.below(6) - 1, rng.below(6) - 1)
       else => if rng.below(8) == 0 { :relocate } else { :back(rng.below(8) - 1) }
     }
   })
