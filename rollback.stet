@@ -28,6 +28,7 @@ pub type History = pages.History
 
 pub type RollbackError = pages.RollbackError
 pub type LoadError = allocator.LoadError
+pub type PatchError = patches.PatchError
 
 // No gap in the heap is large enough for a block of this size.
 pub data OutOfSpace { size: Size }
@@ -199,6 +200,12 @@ pub fn Arena.patch(edit self, from: Int, to: Int) -> List<u8> fails RollbackErro
   @pages.check_frame(to)
   (start, end) = (@checksums.of_frame(@pages, from), @checksums.of_frame(@pages, to))
   patches.encode(@pages.bytes.size, start, end, @pages.compare(from, to))
+}
+
+// Turns the present heap from a patch's start into its end. That's a write like any other, so it
+// takes no snapshot, and can be rolled back. It reads the whole heap, as `from_bytes` does.
+pub fn Arena.apply_patch(edit self, patch: [u8]) fails PatchError {
+  patches.apply(edit @pages, patch)
 }
 
 // Blocks

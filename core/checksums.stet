@@ -25,6 +25,13 @@ inline fn term(piece: Size, contents: [u8]) -> u64 {
   mix((mix(contents.load_le64(0) ^ key) +% key) ^ contents.load_le64(8))
 }
 
+// What has to be added to a checksum when one piece changes.
+pub inline fn change(piece: Size, before: [u8], after: [u8]) -> u64 {
+  require before.size == piece_size, after.size == piece_size
+
+  term(piece, after) -% term(piece, before)
+}
+
 // What has to be added to one frame's checksum to get the other's.
 fn difference(comparison: Comparison) -> u64 {
   var sum: u64 = 0
@@ -33,7 +40,7 @@ fn difference(comparison: Comparison) -> u64 {
     for index in 0..pieces_per_page {
       (before, after) = (from.chunk(index, piece_size), to.chunk(index, piece_size))
       piece = page * pieces_per_page + index
-      if before != after { sum = sum +% term(piece, after) -% term(piece, before) }
+      if before != after { sum = sum +% change(piece, before, after) }
     }
   }
 

@@ -1,14 +1,30 @@
 // A patch lists the pieces in which two frames differ. README.md gives the format, which must never
 // change.
+import ./allocator
 import ./checksums
-import ./pages { Comparison, piece_size, pieces_per_page }
+import ./pages { Comparison, Pages, piece_size, pieces_per_page }
 
 const signature: u32 = 0x3150_4252  // "RBP1"
+const heap_size_at = 4
+const start_at = 8
+const end_at = 16
 const count_at = 24
 const changes_at = 28
+const seal_size = 8
 
 // A change is a piece's number, and then its new contents.
 const change_size = 4 + piece_size
+
+pub type PatchError = damaged | does_not_fit
+
+PatchError is Shown {
+  fn text(self) -> Text {
+    match self {
+      :damaged => "that patch is damaged"
+      :does_not_fit => "the heap isn't the one that the patch starts from"
+    }
+  }
+}
 
 pub fn encode(heap_size: Size, start: u64, end: u64, comparison: Comparison) -> List<u8> {
   var patch = List<u8>()
@@ -29,4 +45,55 @@ pub fn encode(heap_size: Size, start: u64, end: u64, comparison: Comparison) -> 
   patch.store_le32(count_at, u32((patch.size - changes_at) / change_size))
   patch.put_le64(checksums.of_bytes(patch))
   patch
+}
+
+// The patch is tried on a copy first, since even a write that's undone would count as a saved page.
+pub fn apply(edit pages: Pages, bytes: [u8]) fails PatchError {
+  patch = decode(bytes)
+  _ = patch.tried_on(pages.bytes)
+
+  // The block that was written last may be gone, or have another size.
+  pages.close_window()
+  for change in patch.changes {
+    pages.writable_piece(Int(change.piece) * piece_size).copy_from(change.contents)
+  }
+}
+
+data Change { piece: u32, contents: [u8; piece_size] }
+data Patch { heap_size: u32, start: u64, end: u64, changes: List<Change> }
+
+// Finds all the damage that shows without a heap.
+fn decode(bytes: [u8]) -> Patch fails PatchError {
+  if bytes.size < changes_at + seal_size or bytes.load_le32(0) != signature { fail :damaged }
+  count = Int(bytes.load_le32(count_at))
+  seal_at = changes_at + count * change_size
+  if bytes.size != seal_at + seal_size { fail :damaged }
+  if bytes.load_le64(seal_at) != checksums.of_bytes(bytes[..seal_at]) { fail :damaged }
+
+  heap_size = bytes.load_le32(heap_size_at)
+  var changes = List<Change>()
+  for at in changes_at..seal_at by change_size {
+    var change = Change { piece: bytes.load_le32(at), contents: [0; piece_size] }
+    if change.piece >= heap_size / piece_size { fail :damaged }
+    if changes.last() is some(last) and change.piece <= last.piece { fail :damaged }
+    change.contents.copy_from(bytes[at + 4..at + change_size])
+    changes.push(change)
+  }
+
+  Patch { heap_size, start: bytes.load_le64(start_at), end: bytes.load_le64(end_at), changes }
+}
+
+// Returns what the patch would make of a heap, if it fits and would leave the heap sound.
+fn Patch.tried_on(self, heap: [u8]) -> List<u8> fails PatchError {
+  if heap.size != @heap_size or checksums.of_bytes(heap) != @start { fail :does_not_fit }
+
+  var end = copy heap, sum = @start
+  for change in @changes {
+    edit contents = end.chunk(change.piece, piece_size)
+    sum = sum +% checksums.change(change.piece, contents, change.contents)
+    contents.copy_from(change.contents)
+  }
+
+  if sum != @end { fail :damaged }
+  allocator.checked_copy(end) catch _ { fail :damaged }
 }

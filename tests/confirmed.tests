@@ -1,5 +1,6 @@
 // Copies, checksums and patches of past frames, in a fight between Ana and Bo.
 import rollback { Arena, Block, checksum }
+import ./plain
 
 const health = 0
 const opponent = 4
@@ -109,4 +110,107 @@ test "checksums stay right after a rollback to before the first that was asked f
   for frame in fight.oldest_frame()..fight.next_frame() {
     expect fight.checksum_of(frame) == checksum(fight.copy_of(frame))
   }
+}
+
+test "a patch fits only its start, and leads forward, back or nowhere" {
+  var (fight, ana, _) = the_fight()
+  var spectator = Arena.from_bytes(fight.copy_of(0), 9)
+  expect spectator.apply_patch(fight.patch(1, 2)) fails :does_not_fit
+  spectator.apply_patch(fight.patch(0, 1))
+  expect health_of_opponent(spectator) == 91
+  expect spectator.apply_patch(fight.patch(0, 1)) fails :does_not_fit
+  spectator.apply_patch(fight.patch(1, 2))
+  expect health_of_opponent(spectator) == 99
+  spectator.apply_patch(fight.patch(2, 2))
+  expect spectator.bytes() == fight.copy_of(2)
+  spectator.apply_patch(fight.patch(2, 0))
+  expect spectator.bytes() == fight.copy_of(0) and spectator.next_frame() == 0
+
+  spectator.set_u8(ana, 0, 1)
+  expect spectator.apply_patch(fight.patch(0, 1)) fails :does_not_fit
+  var other = Arena(each(1 << 10, 128 << 10), 9)
+  expect other.apply_patch(fight.patch(0, 1)) fails :does_not_fit
+}
+
+test "a patch frees and allocates, even the block that was just written, and can be rolled back" {
+  var (fight, ana, bo) = the_fight()
+  fight.roll_back(0)
+  large = fight.allocate(3000)
+  fight.set_link(ana, opponent, large)
+  fight.free(bo)
+  expect fight.snapshot() == 1
+
+  var spectator = Arena.from_bytes(fight.copy_of(0), 9)
+  frame = spectator.snapshot()
+  for _ in 0..10 { spectator.set_i32(bo, health, 100) }
+  spectator.apply_patch(fight.patch(0, 1))
+  expect spectator.set_i32(bo, health, 1) fails :not_live
+  expect spectator.get_link(ana, opponent) == large
+  expect spectator.allocate(8) == bo and fight.allocate(8) == bo
+  spectator.roll_back(frame)
+  expect spectator.bytes() == fight.copy_of(0)
+}
+
+fn expect_damaged(edit arena: Arena, patch: [u8]) {
+  (bytes, pages) = (copy arena.bytes(), arena.saved_pages())
+  expect arena.apply_patch(patch) fails :damaged
+  expect arena.bytes() == bytes and arena.saved_pages() == pages
+}
+
+test "a patch that's cut, lengthened or corrupted is damaged, wherever it's applied" {
+  var (fight, _, _) = the_fight()
+  patch = fight.patch(0, 1)
+  var spectator = Arena.from_bytes(fight.copy_of(0), 9), stranger = Arena(4096, 1)
+  _ = spectator.snapshot()
+  var damaged = List.filled_by(patch.size, size => copy patch[..size])
+  for byte in 0..256 { damaged.push(patch + [u8(byte)]) }
+  for bit in 0..8 * patch.size {
+    var flipped = patch
+    flipped[bit / 8] ^= u8(1) << (bit % 8)
+    damaged.push(flipped)
+  }
+
+  for bytes in damaged {
+    expect_damaged(edit spectator, bytes)
+    expect_damaged(edit stranger, bytes)
+  }
+
+  spectator.apply_patch(patch)
+  expect spectator.bytes() == fight.copy_of(1)
+}
+
+test "a patch with the right checksums is damaged if it would break the bookkeeping" {
+  var (fight, ana, _) = the_fight()
+  var spectator = Arena.from_bytes(fight.copy_of(0), 9), broken = fight.copy_of(0)
+  _ = spectator.snapshot()
+
+  // These are Ana's size, which then covers Bo, and the heap's signature and size.
+  (at, value) = each((ana.position - 8, 24), (0, 0), (4, 128 << 10))
+  broken.store_le32(at, u32(value))
+  crafted = plain.patch(spectator.bytes(), broken)
+  expect_damaged(edit spectator, crafted)
+  expect fight.apply_patch(crafted) fails :does_not_fit
+  spectator.apply_patch(fight.patch(0, 1))
+  expect spectator.bytes() == fight.copy_of(1)
+}
+
+test "a patch that's sealed again is still damaged if it breaks the format or misses its end" {
+  var (fight, ana, _) = the_fight()
+  fight.set_i32(ana, health, 1)
+  patch = fight.patch(0, fight.snapshot())
+  (first, second) = (28, 48)
+  expect patch.size == 76
+
+  var spectator = Arena.from_bytes(fight.copy_of(0), 9), body = copy patch[..68]
+  match each(0..7) {
+    0 => body[3] = '2'
+    1 => body[16] ^= 1
+    2 => body.store_le32(24, each(0, 1, 3, u32.max_value()))
+    3 => body.store_le32(second, each(4096, 1 << 28, u32.max_value()))
+    4 => body = concat([patch[..first], patch[second..68], patch[first..second]])
+    5 => body = concat([patch[..24], u32(3).le_bytes(), patch[first..68], patch[second..68]])
+    else => body[second + 19] ^= 1
+  }
+
+  expect_damaged(edit spectator, plain.sealed(body))
 }

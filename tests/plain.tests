@@ -52,6 +52,13 @@ fn Plain.index_of(self, frame: Int) -> Int {
 
 pub fn Plain.copy_of(self, frame: Int) -> List<u8> { @kept[@index_of(frame)].bytes }
 
+// What applying a patch to `end` does: it writes just the pieces that differ.
+pub fn Plain.become(edit self, end: [u8]) {
+  for at in 0..end.size by 16 {
+    if @bytes[at..at + 16] != end[at..at + 16] { @write(at, end[at..at + 16]) }
+  }
+}
+
 pub fn Plain.forget_snapshots(edit self) { @kept.clear() }
 
 pub fn Plain.saved_pages(self) -> Int { @kept.sum(kept => kept.pages_written_since.size) }

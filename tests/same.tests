@@ -28,6 +28,7 @@ type Step =
   | copy_frame(Distance)
   | checksum(Distance)
   | patch(Distance, Distance)
+  | apply(Distance, Distance)
 
 type Outcome<T: Owned, Refusal: Owned> = answer(T) | refused(Refusal)
 
@@ -67,6 +68,7 @@ fn run(heap_size: Size, history: History, steps: [Step]) -> Twins {
       :copy_frame(distance) => twins.copy_frame(twins.frame(distance))
       :checksum(distance) => twins.checksum(twins.frame(distance))
       :patch(from, to) => twins.patch(twins.frame(from), twins.frame(to))
+      :apply(from, to) => twins.apply(twins.frame(from), twins.frame(to))
     }
 
     expect twins.arena.bytes() == twins.plain.bytes
@@ -130,6 +132,20 @@ fn Twins.checksum(edit self, frame: Int) {
 fn Twins.patch(edit self, from: Int, to: Int) {
   expect frame_outcome(() => @arena.patch(from, to))
     == frame_outcome(() => plain.patch(@plain.copy_of(from), @plain.copy_of(to)))
+}
+
+// If the patch doesn't fit, the same end is reached by one that does.
+fn Twins.apply(edit self, from: Int, to: Int) {
+  patch = @arena.patch(from, to) catch _ { return }
+  end = @plain.copy_of(to)
+  if @plain.bytes == @plain.copy_of(from) {
+    @arena.apply_patch(patch)
+  } else {
+    expect @arena.apply_patch(patch) fails :does_not_fit
+    @arena.apply_patch(plain.patch(@plain.bytes, end))
+  }
+
+  @plain.become(end)
 }
 
 fn Field.size(self) -> Size {
@@ -196,7 +212,7 @@ fn random_steps(seed: u32, count: Size) -> List<Step> {
       else => :onward(i8(rng.between(-30, 70)))
     }
 
-    match rng.below(35) {
+    match rng.below(36) {
       0..=2 => Step.allocate(rng.below(5001) >> rng.below(8))
       3..=6 => :choose(u8(rng.below(256)))
       7..=8 => :free
@@ -206,6 +222,7 @@ fn random_steps(seed: u32, count: Size) -> List<Step> {
       31 => :copy_frame(rng.below(8) - 1)
       32 => :checksum(rng.below(8) - 1)
       33 => :patch(rng.below(6) - 1, rng.below(6) - 1)
+      34 => :apply(rng.below(2), rng.below(4))
       else => if rng.below(8) == 0 { :relocate } else { :back(rng.below(8) - 1) }
     }
   })
@@ -223,7 +240,9 @@ test "the same holds in a long run, on a crowded heap or a roomy one" (
   expect run(heap_size, history, random_steps(seed, 1500)).arena.next_frame() > 0
 }
 
-test "a damaged heap opens exactly when the plain version finds it sound" (seed: u32) {
+test "a damaged heap opens, or is patched to, exactly when the plain version finds it sound" (
+  seed: u32,
+) {
   var rng = random.new(seed), arena = Arena(4096, 1)
   blocks = List.filled_by(40, _ => arena.allocate(rng.below(60)))
   for block in rng.sample(blocks, 15) { arena.free(block) }
@@ -242,10 +261,18 @@ test "a damaged heap opens exactly when the plain version finds it sound" (seed:
       )
     }
 
+    var patched = copy arena
+    frame = patched.snapshot()
     if plain.is_sound(bytes) {
       expect Arena.from_bytes(bytes, 1).bytes() == bytes
+      patched.apply_patch(plain.patch(arena.bytes(), bytes))
+      expect patched.bytes() == bytes
+      patched.roll_back(frame)
     } else {
       expect Arena.from_bytes(bytes, 1) fails :damaged
+      expect patched.apply_patch(plain.patch(arena.bytes(), bytes)) fails :damaged
     }
+
+    expect patched.bytes() == arena.bytes() and patched.saved_pages() == 0
   }
 }
