@@ -128,6 +128,19 @@ fn copies(block_count: Size) -> Int {
   total
 }
 
+// These are the heaps of `copies`, which should take about as long.
+fn patches(block_count: Size) -> Int {
+  var arena = Arena(8 << 20, 9)
+  blocks = List.filled_by(block_count, _ => arena.allocate(8))
+  for index in 0..block_count by 2 { arena.free(blocks[index]) }
+  start = arena.snapshot()
+  _ = arena.allocate(8)
+  end = arena.snapshot()
+  both_ways = [arena.patch(end, start), arena.patch(start, end)]
+  for round in 0..30 { arena.apply_patch(both_ways[round % 2]) }
+  arena.free_bytes()
+}
+
 fn main() {
   time("tiny arenas, made and copied", tiny_arenas)
   time("one field in each frame", one_field)
@@ -149,4 +162,6 @@ fn main() {
   time("a history of 20,000", deep_history)
   time("copies of an empty heap", () => copies(0))
   time("copies of a heap with 250,000 gaps", () => copies(500_000))
+  time("patches to an empty heap", () => patches(0))
+  time("patches to a heap with 250,000 gaps", () => patches(500_000))
 }

@@ -2,7 +2,7 @@
 // change.
 import ./allocator
 import ./checksums
-import ./pages { Comparison, Pages, piece_size, pieces_per_page }
+import ./pages { Change, Comparison, Pages, piece_size, pieces_per_page }
 
 const signature: u32 = 0x3150_4252  // "RBP1"
 const heap_size_at = 4
@@ -47,19 +47,12 @@ pub fn encode(heap_size: Size, start: u64, end: u64, comparison: Comparison) -> 
   patch
 }
 
-// The patch is tried on a copy first, since even a write that's undone would count as a saved page.
 pub fn apply(edit pages: Pages, bytes: [u8]) fails PatchError {
   patch = decode(bytes)
-  _ = patch.tried_on(pages.bytes)
-
-  // The block that was written last may be gone, or have another size.
-  pages.close_window()
-  for change in patch.changes {
-    pages.writable_piece(Int(change.piece) * piece_size).copy_from(change.contents)
-  }
+  patch.check_ends(pages.bytes)
+  if not pages.write_if(patch.changes, allocator.would_open) { fail :damaged }
 }
 
-data Change { piece: u32, contents: [u8; piece_size] }
 data Patch { heap_size: u32, start: u64, end: u64, changes: List<Change> }
 
 // Finds all the damage that shows without a heap.
@@ -83,17 +76,15 @@ fn decode(bytes: [u8]) -> Patch fails PatchError {
   Patch { heap_size, start: bytes.load_le64(start_at), end: bytes.load_le64(end_at), changes }
 }
 
-// Returns what the patch would make of a heap, if it fits and would leave the heap sound.
-fn Patch.tried_on(self, heap: [u8]) -> List<u8> fails PatchError {
+// Checks that the patch starts from this heap, and that it leads where it says.
+fn Patch.check_ends(self, heap: [u8]) fails PatchError {
   if heap.size != @heap_size or checksums.of_bytes(heap) != @start { fail :does_not_fit }
 
-  var end = copy heap, sum = @start
+  var sum = @start
   for change in @changes {
-    edit contents = end.chunk(change.piece, piece_size)
-    sum = sum +% checksums.change(change.piece, contents, change.contents)
-    contents.copy_from(change.contents)
+    before = heap.chunk(change.piece, piece_size)
+    sum = sum +% checksums.change(change.piece, before, change.contents)
   }
 
   if sum != @end { fail :damaged }
-  allocator.checked_copy(end) catch _ { fail :damaged }
 }

@@ -33,20 +33,39 @@ pub fn checked_copy(bytes: [u8]) -> List<u8> fails LoadError {
   claim never panics
   claim if succeeds { result == bytes and is_sound(bytes) }
 
-  if bytes.le32(0) != signature { fail :not_a_heap }
-  if bytes.le32(heap_size_at) is not some(size) or size != bytes.size { fail :wrong_size }
-  if bytes.size % page_size != 0 or not page_size <= bytes.size <= max_heap_size { fail :damaged }
-
+  check_title(bytes)
   var heap = List<u8>()
   heap.reserve_exact(bytes.size)
-  gaps = check_blocks(bytes, edit heap)
+  gaps = check_blocks(bytes, true, edit heap)
   heap.extend(bytes[heap.size..])
   check_bins(bytes, gaps)
   heap
 }
 
-// Walks the blocks and gaps from end to end, and adds the bytes that it passes to `copied`.
-fn check_blocks(bytes: [u8], edit copied: List<u8>) -> Gaps fails LoadError {
+// Whether `checked_copy` would accept the bytes. This makes no copy.
+pub fn would_open(bytes: [u8]) -> Bool {
+  claim never panics
+  claim if result { is_sound(bytes) }
+
+  var nothing = List<u8>()
+  {
+    check_title(bytes)
+    check_bins(bytes, check_blocks(bytes, false, edit nothing))
+  } catch _ {
+    return false
+  }
+
+  true
+}
+
+fn check_title(bytes: [u8]) fails LoadError {
+  if bytes.le32(0) != signature { fail :not_a_heap }
+  if bytes.le32(heap_size_at) is not some(size) or size != bytes.size { fail :wrong_size }
+  if bytes.size % page_size != 0 or not page_size <= bytes.size <= max_heap_size { fail :damaged }
+}
+
+// Walks the blocks and gaps from end to end. It can add the bytes that it passes to `copied`.
+fn check_blocks(bytes: [u8], is_copying: Bool, edit copied: List<u8>) -> Gaps fails LoadError {
   require page_size <= bytes.size <= max_heap_size, bytes.size % page_size == 0, copied.is_empty()
   claim copied.size <= bytes.size and copied == bytes[..copied.size]
   claim if succeeds { result.are_those_of(bytes) }
@@ -63,7 +82,7 @@ fn check_blocks(bytes: [u8], edit copied: List<u8>) -> Gaps fails LoadError {
     spec earlier_gap = last_gap
     spec earlier_count = live_count
     spec earlier_total = gap_total
-    if at >= copied.size {
+    if at >= copied.size and is_copying {
       copied.extend(bytes[copied.size..min(at + copy_ahead, bytes.size)])
     }
 
