@@ -103,9 +103,10 @@ The 8 bytes of `rollback` give 0xc17bc41a30af4807. The checksum catches accident
 
 ## The demo
 
-demo/ plays a small fight between two peers whose buttons arrive up to 8 frames late, and checks
-that both end with the same bytes as an offline game. demo/netplay.stet is the rollback loop to
-start your own from.
+demo/ plays a small fight between two peers whose buttons arrive up to 8 frames late. They compare
+the checksum of each confirmed frame, and a spectator joins midway and follows by patches. All three
+have to end with the same bytes as an offline game. demo/netplay.stet is the rollback loop to start
+your own from.
 
     stet build demo/main.stet -o tmp/demo && tmp/demo
 
@@ -114,7 +115,9 @@ start your own from.
 ...
 A rolled back 64 times, and replayed 393 frames.
 B rolled back 68 times, and replayed 380 frames.
-Both heaps match an offline game, byte for byte.
+They agreed on the checksums of 901 confirmed frames.
+A spectator followed by 457 patches, of 36872 bytes in all.
+All three heaps match an offline game, byte for byte.
 ```
 
 ## Speed

@@ -1,5 +1,6 @@
-// Plays a match between two peers over a pretend network that's always late, and checks that both
-// end up with the same bytes as a match with no network at all.
+// Plays a match between two peers over a pretend network that's always late. They compare the
+// checksum of each confirmed frame, and a spectator joins midway and follows by patches. All three
+// have to end up with the same bytes as a match with no network at all.
 import random
 import rollback { Arena }
 import ./fight { Button }
@@ -23,10 +24,20 @@ fn random_script(edit rng: random.Rng, frames: Size) -> Script {
   script
 }
 
+data Spectator { arena: Arena, patches: Int = 0, patch_bytes: Int = 0 }
+
+fn Spectator.follow(edit self, patch: [u8]) {
+  @arena.apply_patch(patch)
+  @patches += 1
+  @patch_bytes += patch.size
+}
+
+data Match { peers: [Peer; 2], spectator: Spectator }
+
 // Calls `watch` with the left player's view after each frame.
-fn play_online<E>(scripts: [Script; 2], watch: fn(Int, Arena) fails E) -> [Peer; 2] {
+fn play_online<E>(scripts: [Script; 2], watch: fn(Int, Arena) fails E) -> Match {
   frames = scripts[0].buttons.size
-  var peers = [Peer(:left), Peer(:right)], delivered = [0, 0]
+  var peers = [Peer(:left), Peer(:right)], delivered = [0, 0], spectator: Spectator? = none
   for now in 0..frames + max_delay {
     for side in 0..2 {
       opponent = scripts[1 - side]
@@ -42,10 +53,19 @@ fn play_online<E>(scripts: [Script; 2], watch: fn(Int, Arena) fails E) -> [Peer;
       }
     }
 
+    for side in 0..2 { peers[side].compare(peers[1 - side].checksums) }
+    if now == frames / 2 {
+      spectator = Spectator { arena: Arena.from_bytes(peers[0].admit_spectator(), 1) }
+    }
+
+    if edit spectator is some(watching) {
+      for patch in peers[0].take_patches() { watching.follow(patch) }
+    }
+
     if now < frames { watch(now, peers[0].arena) }
   }
 
-  peers
+  Match { peers, spectator: spectator else panic("the spectator joins midway") }
 }
 
 // This never rolls back, and moves the heap to a new arena halfway through.
@@ -63,7 +83,7 @@ fn play_offline(scripts: [Script; 2]) -> Arena {
 fn main() -> u8 {
   var rng = random.new(1)
   scripts = [random_script(edit rng, match_frames), random_script(edit rng, match_frames)]
-  peers = play_online(scripts, (frame, arena) => {
+  Match { peers, spectator } = play_online(scripts, (frame, arena) => {
     if frame % frames_per_line == 0 { Console.print("{frame.zero_pad(3)}  {fight.draw(arena)}") }
   })
 
@@ -74,12 +94,18 @@ fn main() -> u8 {
     )
   }
 
+  Console.print("They agreed on the checksums of {peers[0].compared} confirmed frames.")
+  Console.print(
+    "A spectator followed by {spectator.patches} patches, of {spectator.patch_bytes} bytes in all."
+  )
+
   offline = play_offline(scripts)
-  if peers.any(peer => peer.arena.bytes() != offline.bytes()) {
+  if peers.any(peer => peer.arena.bytes() != offline.bytes())
+      or spectator.arena.bytes() != offline.bytes() {
     Log.line("the heaps differ")
     return 1
   }
 
-  Console.print("Both heaps match an offline game, byte for byte.")
+  Console.print("All three heaps match an offline game, byte for byte.")
   0
 }

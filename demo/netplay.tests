@@ -18,3 +18,29 @@ test "a right guess needs no rollback" {
   peer.tick(:forward)
   expect peer.rollbacks == 0
 }
+
+test "peers that played different buttons find the first frame where they differ" {
+  var left = Peer(:left), right = Peer(:right)
+  for frame in 0..5 {
+    left.receive(:wait)
+    right.receive(if frame == 2 { :back } else { :wait })
+    left.tick(:wait)
+    right.tick(:wait)
+  }
+
+  expect left.compare(right.checksums) fails Desync { frame: 3 }
+}
+
+test "a spectator gets only confirmed frames, even when every button is as late as it can be" {
+  var peer = Peer(:left), offline = Peer(:left).arena
+  for _ in 0..max_delay { peer.tick(:forward) }
+  var spectator = Arena.from_bytes(peer.admit_spectator(), 1)
+  for frame in 0..20 {
+    button = if frame % 4 < 2 { Button.back } else { :wait }
+    peer.receive(button)
+    peer.tick(:forward)
+    for patch in peer.take_patches() { spectator.apply_patch(patch) }
+    fight.advance(edit offline, [:forward, button])
+    expect spectator.bytes() == offline.bytes()
+  }
+}
