@@ -205,6 +205,8 @@ pub fn Arena.patch(edit self, from: Int, to: Int) -> List<u8> fails RollbackErro
 // Turns the present heap from a patch's start into its end. That's a write like any other, so it
 // takes no snapshot, and can be rolled back. It reads the whole heap, as `from_bytes` does.
 pub fn Arena.apply_patch(edit self, patch: [u8]) fails PatchError {
+  claim if fails { identical(self, old self) } else { allocator.is_sound(@bytes()) }
+
   patches.apply(edit @pages, patch)
 }
 

@@ -9,6 +9,7 @@
 //
 // Until the first snapshot there's nothing to go back to, so a page that's written counts as saved
 // whole, and nothing is copied.
+part changes
 part comparing
 part proofs/pages
 
@@ -170,41 +171,6 @@ pub inline fn Pages.writable_piece(edit self, at: Int) -> edit [u8] {
 pub inline fn Pages.writable_first_page(edit self) -> edit [u8] {
   if @wear[0] != saved_whole { @save_page(0) }
   @bytes[..page_size]
-}
-
-// New contents for one piece.
-pub data Change { piece: u32, contents: [u8; piece_size] }
-
-// Makes the changes if the bytes that they'd leave pass a test, and returns whether they did.
-pub fn Pages.write_if(edit self, changes: [Change], passes: pure fn([u8]) -> Bool) -> Bool {
-  // Trying them in place saves copying the heap. It mustn't count as a write, so nothing is saved.
-  if not would_pass(edit @bytes[..], changes, passes) { return false }
-
-  @close_window()  // Its region may be gone, or have another size.
-  for change in changes {
-    @writable_piece(Int(change.piece) * piece_size).copy_from(change.contents)
-  }
-
-  true
-}
-
-// Leaves the bytes as it found them.
-fn would_pass(edit bytes: [u8], changes: [Change], passes: pure fn([u8]) -> Bool) -> Bool {
-  var originals = copy changes
-  for edit original in originals {
-    original.contents.copy_from(bytes.chunk(original.piece, piece_size))
-  }
-
-  make_changes(edit bytes, changes)
-  passed = passes(bytes)
-  make_changes(edit bytes, originals)
-  passed
-}
-
-fn make_changes(edit bytes: [u8], changes: [Change]) {
-  for change in changes {
-    bytes.chunk(change.piece, piece_size).copy_from(change.contents)
-  }
 }
 
 // Returns a field's position, if it's in the window.

@@ -2,7 +2,7 @@
 // change.
 import ./allocator
 import ./checksums
-import ./pages { Change, Comparison, Pages, piece_size, pieces_per_page }
+import ./pages { Change, Comparison, Pages, are_inside, piece_size, pieces_per_page }
 
 const signature: u32 = 0x3150_4252  // "RBP1"
 const heap_size_at = 4
@@ -48,6 +48,10 @@ pub fn encode(heap_size: Size, start: u64, end: u64, comparison: Comparison) -> 
 }
 
 pub fn apply(edit pages: Pages, bytes: [u8]) fails PatchError {
+  claim if fails { identical(pages, old pages) }
+  claim if succeeds { allocator.is_sound(pages.bytes) and pages.has_no_window() }
+  claim pages.can_undo(old pages)
+
   patch = decode(bytes)
   patch.check_ends(pages.bytes)
   if not pages.write_if(patch.changes, allocator.would_open) { fail :damaged }
@@ -57,6 +61,10 @@ data Patch { heap_size: u32, start: u64, end: u64, changes: List<Change> }
 
 // Finds all the damage that shows without a heap.
 fn decode(bytes: [u8]) -> Patch fails PatchError {
+  claim never panics
+  claim terminates
+  claim if succeeds { are_inside(result.changes, result.heap_size) }
+
   if bytes.size < changes_at + seal_size or bytes.load_le32(0) != signature { fail :damaged }
   count = Int(bytes.load_le32(count_at))
   seal_at = changes_at + count * change_size
@@ -78,6 +86,11 @@ fn decode(bytes: [u8]) -> Patch fails PatchError {
 
 // Checks that the patch starts from this heap, and that it leads where it says.
 fn Patch.check_ends(self, heap: [u8]) fails PatchError {
+  proved require are_inside(@changes, @heap_size)
+  claim never panics
+  claim terminates
+  claim if succeeds { heap.size == @heap_size }
+
   if heap.size != @heap_size or checksums.of_bytes(heap) != @start { fail :does_not_fit }
 
   var sum = @start

@@ -45,6 +45,7 @@ pub fn checked_copy(bytes: [u8]) -> List<u8> fails LoadError {
 // Whether `checked_copy` would accept the bytes. This makes no copy.
 pub fn would_open(bytes: [u8]) -> Bool {
   claim never panics
+  claim terminates
   claim if result { is_sound(bytes) }
 
   var nothing = List<u8>()
