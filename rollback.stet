@@ -98,6 +98,10 @@ pub spec fn Arena.bytes_at(self, frame: Int) -> [u8] {
   @pages.frames.get(frame - @pages.oldest_frame) else []
 }
 
+pub spec fn Arena.can_restore(self, frame: Int) -> Bool {
+  @pages.oldest_frame <= frame < @pages.next_frame
+}
+
 pub spec fn Arena.has_frames_of(self, other: Arena) -> Bool {
   @pages.frames == other.pages.frames
     and @pages.oldest_frame == other.pages.oldest_frame
@@ -184,11 +188,23 @@ pub fn Arena.saved_pages(self) -> Int { @pages.saved_pages() }
 // They change no byte or frame.
 
 // The heap's bytes as they were at a frame's snapshot, which `from_bytes` opens.
-pub fn Arena.copy_of(self, frame: Int) -> List<u8> fails RollbackError { @pages.copy_of(frame) }
+pub fn Arena.copy_of(self, frame: Int) -> List<u8> fails RollbackError {
+  claim succeeds == @can_restore(frame)
+  claim if frame < @oldest_frame() { fails :too_old }
+  claim if frame >= @next_frame() { fails :not_saved }
+  claim if succeeds and @is_valid() { result == @bytes_at(frame) }
+
+  @pages.copy_of(frame)
+}
 
 // The `checksum` of a frame's bytes. An arena's first checksum or patch reads the whole heap. After
 // that, each snapshot keeps the checksum up to date from the pages that were written.
 pub fn Arena.checksum_of(edit self, frame: Int) -> u64 fails RollbackError {
+  claim succeeds == @can_restore(frame)
+  claim if frame < @oldest_frame() { fails :too_old }
+  claim if frame >= @next_frame() { fails :not_saved }
+  claim identical(@pages, old @pages) and (succeeds or identical(self, old self))
+
   @pages.check_frame(frame)
   @checksums.of_frame(@pages, frame)
 }
@@ -196,6 +212,13 @@ pub fn Arena.checksum_of(edit self, frame: Int) -> u64 fails RollbackError {
 // The bytes that turn one frame into another, which may be later, earlier or the same. They take 36
 // bytes, plus 20 for each aligned 16 in which the frames differ.
 pub fn Arena.patch(edit self, from: Int, to: Int) -> List<u8> fails RollbackError {
+  spec first_bad = if (old self).can_restore(from) { to } else { from }
+
+  claim succeeds == (@can_restore(from) and @can_restore(to))
+  claim if first_bad < @oldest_frame() { fails :too_old }
+  claim if first_bad >= @next_frame() { fails :not_saved }
+  claim identical(@pages, old @pages) and (succeeds or identical(self, old self))
+
   @pages.check_frame(from)
   @pages.check_frame(to)
   (start, end) = (@checksums.of_frame(@pages, from), @checksums.of_frame(@pages, to))

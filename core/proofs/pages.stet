@@ -258,3 +258,15 @@ proof fn frames_dropped(ring: Ring, wear: [u8], after: Ring, clean: [u8], target
   require after.whole_pages.is_start_of(ring.whole_pages, ring.first_page(target))
   claim after.is_valid(clean)
 }
+
+// A byte of the frame that has this mark, or of the present, which comes after the newest.
+spec fn Pages.byte_in(self, index: Int, at: Int) -> u8 {
+  if index < @marks.size { @ring().byte(index, at) } else { @bytes.get(at) else 0 }
+}
+
+proof fn undoing(pages: Pages, index: Int) {
+  require pages.is_valid(), 0 <= index < pages.marks.size
+  claim every at in 0..pages.bytes.size {
+    pages.byte_in(index, at) == (pages.ring().saved(index, at) else pages.byte_in(index + 1, at))
+  }
+}
