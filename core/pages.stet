@@ -12,6 +12,7 @@
 part changes
 part comparing
 part proofs/pages
+part proofs/excerpts
 
 import ./copies { Copies }
 import ./links { Position, max_heap_size }
