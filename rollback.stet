@@ -72,6 +72,7 @@ pub type Arena { pages: Pages, checksums: Checksums = Checksums() }
 pub spec fn Arena.is_valid(self) -> Bool {
   region = @pages.window_region()
   @pages.is_valid()
+    and @checksums.are_of(@pages.frames)
     and allocator.is_sound(@pages.bytes)
     and (every frame in @pages.frames { allocator.is_sound(frame) })
     and (@pages.has_no_window()
@@ -139,7 +140,11 @@ pub fn Arena.from_bytes(bytes: [u8], history: History, next_frame: Size = 0) -> 
 pub fn Arena.bytes(self) -> [u8] { @pages.bytes }
 
 // The checksum of a heap's plain bytes, or of any others. It catches accidents, but not forgery.
-pub fn checksum(bytes: [u8]) -> u64 { checksums.of_bytes(bytes) }
+pub fn checksum(bytes: [u8]) -> u64 {
+  claim if bytes.size % page_size == 0 { result == checksums.formula(bytes) }
+
+  checksums.of_bytes(bytes)
+}
 
 // Frames
 
@@ -204,6 +209,7 @@ pub fn Arena.checksum_of(edit self, frame: Int) -> u64 fails RollbackError {
   claim if frame < @oldest_frame() { fails :too_old }
   claim if frame >= @next_frame() { fails :not_saved }
   claim identical(@pages, old @pages) and (succeeds or identical(self, old self))
+  claim if succeeds and (old self).is_valid() { result == checksums.formula(@bytes_at(frame)) }
 
   @pages.check_frame(frame)
   @checksums.of_frame(@pages, frame)
