@@ -1,6 +1,6 @@
 // Rules that take several calls to state. Nothing runs these functions: they're here to be proved.
 import ./core/allocator { header_size }
-import ./rollback { AccessError, Arena, Block, follow_link }
+import ./rollback { AccessError, Arena, Block, checksum, follow_link }
 
 // Whatever a game writes to the bytes that it's lent, the arena stays valid and keeps its frames.
 pub fn overwrite(edit arena: Arena, block: Block, offset: Int, data: [u8]) fails AccessError {
@@ -39,6 +39,30 @@ pub fn guess_and_rewind(edit arena: Arena, block: Block, offset: Int, data: [u8]
   arena.set_i32(block, offset, -1) catch _ {}
   arena.free(block) catch _ {}
   arena.roll_back(frame)
+}
+
+// A frame's copy and checksum are those of the bytes that a rollback gives, and a spectator who
+// accepts a patch to that frame has those bytes too.
+pub fn confirm_and_follow(
+  edit arena: Arena,
+  edit spectator: Arena,
+  from: Int,
+  to: Int,
+) -> (List<u8>, u64) {
+  claim if succeeds and (old arena).is_valid() {
+    result.0 == arena.bytes() and result.1 == checksum(arena.bytes())
+  }
+
+  claim if succeeds
+      and (old arena).is_valid()
+      and (old spectator).bytes() == (old arena).bytes_at(from) {
+    spectator.bytes() == arena.bytes()
+  }
+
+  answers = (arena.copy_of(to), arena.checksum_of(to))
+  spectator.apply_patch(arena.patch(from, to))
+  arena.roll_back(to)
+  answers
 }
 
 // A live block lies between the bookkeeping and the heap's end, and ends before any later header.

@@ -224,17 +224,21 @@ pub fn Arena.patch(edit self, from: Int, to: Int) -> List<u8> fails RollbackErro
   claim if first_bad < @oldest_frame() { fails :too_old }
   claim if first_bad >= @next_frame() { fails :not_saved }
   claim identical(@pages, old @pages) and (succeeds or identical(self, old self))
+  claim if succeeds and (old self).is_valid() {
+    patches.turns(result, @bytes_at(from), @bytes_at(to))
+  }
 
   @pages.check_frame(from)
   @pages.check_frame(to)
   (start, end) = (@checksums.of_frame(@pages, from), @checksums.of_frame(@pages, to))
-  patches.encode(@pages.bytes.size, start, end, @pages.compare(from, to))
+  patches.between(@pages, from, to, start, end)
 }
 
 // Turns the present heap from a patch's start into its end. That's a write like any other, so it
 // takes no snapshot, and can be rolled back. It reads the whole heap, as `from_bytes` does.
 pub fn Arena.apply_patch(edit self, patch: [u8]) fails PatchError {
   claim if fails { identical(self, old self) } else { allocator.is_sound(@bytes()) }
+  claim if succeeds { patches.turns(patch, (old self).bytes(), @bytes()) }
 
   patches.apply(edit @pages, patch)
 }

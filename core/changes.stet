@@ -4,6 +4,12 @@ part of pages
 // New contents for one piece.
 pub data Change { piece: u32, contents: [u8; piece_size] }
 
+pub inline fn Change.new(piece: u32, contents: [u8]) -> Change {
+  var change = Change { piece, contents: [0; piece_size] }
+  change.contents.copy_from(contents)
+  change
+}
+
 pub spec fn are_inside(changes: [Change], size: Int) -> Bool {
   every change in changes { change.piece < size / piece_size }
 }

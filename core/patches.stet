@@ -1,8 +1,10 @@
 // A patch lists the pieces in which two frames differ. README.md gives the format, which must never
 // change.
+part proofs/patches
+
 import ./allocator
 import ./checksums
-import ./pages { Change, Comparison, Pages, are_inside, piece_size, pieces_per_page }
+import ./pages { Change, Pages, are_inside, leads_to, piece_size, pieces_per_page, written }
 
 const signature: u32 = 0x3150_4252  // "RBP1"
 const heap_size_at = 4
@@ -26,44 +28,85 @@ PatchError is Shown {
   }
 }
 
-pub fn encode(heap_size: Size, start: u64, end: u64, comparison: Comparison) -> List<u8> {
-  var patch = List<u8>()
-  patch.put_le32(signature)
-  patch.put_le32(u32(heap_size))
-  patch.put_le64(start)
-  patch.put_le64(end)
-  patch.put_le32(0)
-  for page in comparison.from.keys().sorted() {
-    (from, to) = (comparison.from[page][..], comparison.to[page][..])
+data Patch { heap_size: u32, start: u64, end: u64, changes: List<Change> }
+
+// The patch between two frames, whose checksums are `start` and `end`.
+pub fn between(pages: Pages, from: Int, to: Int, start: u64, end: u64) -> List<u8> {
+  claim if pages.is_valid() { turns(result, pages.bytes_in(from), pages.bytes_in(to)) }
+
+  changes = changes_between(pages, from, to)
+  patch = Patch { heap_size: u32(pages.bytes.size), start, end, changes }
+  bytes = patch.encode()
+  proof listing_is_exact(bytes, patch.changes)
+  bytes
+}
+
+// The pieces that differ, in ascending order.
+fn changes_between(pages: Pages, from: Int, to: Int) -> List<Change> {
+  spec start = pages.bytes_in(from)
+  spec end = pages.bytes_in(to)
+
+  claim if pages.is_valid() { leads_to(result, start, end) }
+
+  comparison = pages.compare(from, to)
+  numbers = comparison.from.keys().sorted()
+  var changes = List<Change>()
+  for done, page in numbers {
+    invariant if pages.is_valid() { covers(changes, start, end, numbers[..done], 0, 0) }
+
+    (before, after) = (comparison.from[page][..], comparison.to[page][..])
     for index in 0..pieces_per_page {
-      if from.chunk(index, piece_size) == to.chunk(index, piece_size) { continue }
-      patch.put_le32(u32(page * pieces_per_page + index))
-      patch.extend(to.chunk(index, piece_size))
+      invariant if pages.is_valid() { covers(changes, start, end, numbers[..done], page, index) }
+
+      if before.chunk(index, piece_size) == after.chunk(index, piece_size) { continue }
+      changes.push(Change(u32(page * pieces_per_page + index), after.chunk(index, piece_size)))
     }
   }
 
-  patch.store_le32(count_at, u32((patch.size - changes_at) / change_size))
-  patch.put_le64(checksums.of_bytes(patch))
-  patch
+  changes
+}
+
+fn Patch.encode(self) -> List<u8> {
+  claim lists(result, @changes) and count_in(result) == @changes.size
+
+  var bytes = List<u8>()
+  bytes.reserve_exact(changes_at + @changes.size * change_size + seal_size)
+  bytes.put_le32(signature)
+  bytes.put_le32(@heap_size)
+  bytes.put_le64(@start)
+  bytes.put_le64(@end)
+  bytes.put_le32(u32(@changes.size))
+  for done, change in @changes {
+    invariant bytes.size == changes_at + done * change_size and lists(bytes, @changes[..done])
+
+    bytes.put_le32(change.piece)
+    bytes.extend(change.contents)
+  }
+
+  bytes.put_le64(checksums.of_bytes(bytes))
+  bytes
 }
 
 pub fn apply(edit pages: Pages, bytes: [u8]) fails PatchError {
   claim if fails { identical(pages, old pages) }
   claim if succeeds { allocator.is_sound(pages.bytes) and pages.has_no_window() }
+  claim if succeeds { turns(bytes, old pages.bytes, pages.bytes) }
   claim pages.can_undo(old pages)
 
   patch = decode(bytes)
+  proof listing_is_exact(bytes, patch.changes)
   patch.check_ends(pages.bytes)
   if not pages.write_if(patch.changes, allocator.would_open) { fail :damaged }
 }
-
-data Patch { heap_size: u32, start: u64, end: u64, changes: List<Change> }
 
 // Finds all the damage that shows without a heap.
 fn decode(bytes: [u8]) -> Patch fails PatchError {
   claim never panics
   claim terminates
   claim if succeeds { are_inside(result.changes, result.heap_size) }
+  claim if succeeds {
+    lists(bytes, result.changes) and count_in(bytes) == result.changes.size
+  }
 
   if bytes.size < changes_at + seal_size or bytes.load_le32(0) != signature { fail :damaged }
   count = Int(bytes.load_le32(count_at))
@@ -73,11 +116,13 @@ fn decode(bytes: [u8]) -> Patch fails PatchError {
 
   heap_size = bytes.load_le32(heap_size_at)
   var changes = List<Change>()
-  for at in changes_at..seal_at by change_size {
-    var change = Change { piece: bytes.load_le32(at), contents: [0; piece_size] }
+  for index in 0..count {
+    invariant changes.size == index and lists(bytes, changes)
+
+    at = changes_at + index * change_size
+    change = Change(bytes.load_le32(at), bytes[at + 4..at + change_size])
     if change.piece >= heap_size / piece_size { fail :damaged }
     if changes.last() is some(last) and change.piece <= last.piece { fail :damaged }
-    change.contents.copy_from(bytes[at + 4..at + change_size])
     changes.push(change)
   }
 
