@@ -1,5 +1,6 @@
-// Runs a 2 GiB heap, the largest that a link can span, through links, a rollback and a copy.
-import rollback { Arena, link_size }
+// Runs a 2 GiB heap, the largest that a link can span, through links, a rollback, a copy and a
+// patch.
+import rollback { Arena, checksum, link_size }
 
 fn confirm(holds: Bool, what: Str) {
   if not holds { panic("it isn't so that {what}") }
@@ -21,8 +22,15 @@ fn main() {
   confirm(arena.free_bytes() == room, "all the space is free again")
   arena.roll_back(frame)
 
-  moved = Arena.from_bytes(arena.bytes(), 1)
+  var moved = Arena.from_bytes(arena.bytes(), 1)
   confirm(moved.root() == last and moved.is_live(middle), "the blocks are back")
   confirm(moved.get_link(last, 4) == first, "a link leads from the end to the start")
   confirm(moved.get_link(first, 0) == last, "a link leads from the start to the end")
+
+  arena.set_i32(last, 0, 7)
+  arena.free(first)
+  later = arena.snapshot()
+  moved.apply_patch(arena.patch(frame, later))
+  confirm(moved.bytes() == arena.bytes(), "a patch reaches both ends")
+  confirm(checksum(arena.copy_of(frame)) == arena.checksum_of(frame), "a copy has its checksum")
 }
