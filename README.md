@@ -10,6 +10,8 @@ arrives late, roll back and play those frames again.
   are undone with everything else, and a replay puts each block in the same place.
 - **The heap can move.** Each link is a distance from its own position, so a copy of the bytes works
   as it is, in a save state or on a spectator's machine.
+- **Confirmed frames are at hand.** Any frame that can be restored gives a copy, a checksum or a
+  patch, without rolling back.
 
 ## Using it
 
@@ -38,10 +40,14 @@ fn main() {
   // Bo's button arrives: he blocked. Go back, and play that frame again.
   arena.roll_back(frame)
   arena.set_i32(bo, health, arena.get_i32(bo, health) - 1)
-  _ = arena.snapshot()
+  confirmed = arena.snapshot()
 
-  // A spectator gets the bytes, and finds Bo from the root.
-  spectator = Arena.from_bytes(arena.bytes(), history: 9)
+  // The other player should have the same number.
+  Console.print("Frame {confirmed} has the checksum {arena.checksum_of(confirmed)}")
+
+  // A spectator opens one frame, follows by patches, and finds Bo from the root.
+  var spectator = Arena.from_bytes(arena.copy_of(frame), history: 9)
+  spectator.apply_patch(arena.patch(frame, confirmed))
   if spectator.root() is some(first) and spectator.get_link(first, opponent) is some(second) {
     Console.print("Bo has {spectator.get_i32(second, health)} health")  // 99
   }
@@ -59,7 +65,11 @@ fn main() {
 | `get_link`, `set_link`, `root`, `set_root` | Follows or sets a 4-byte link, which may be none. |
 | `is_live`, `size_of`, `free_bytes`, `saved_pages` | Reports on a block, the heap or the snapshots. |
 | `bytes()`, `Arena.from_bytes(bytes, history, next_frame)` | Lends the whole heap, and opens a copy of it. Damaged bookkeeping is refused. |
-| `follow_link(buffer, at)` | Follows a link in place, in any buffer that a heap was copied into. |
+| `follow_link(buffer, at)` | Follows a link in place, in any buffer that a heap was copied into. To start from the root, open a copy with `from_bytes`, since the root can't be followed in place. |
+| `copy_of(frame)`, `checksum_of(frame)` | Gives a frame's bytes, or their 64-bit checksum. A frame is refused as `roll_back` refuses it. |
+| `checksum(bytes)` | Gives the same checksum from a heap's plain bytes. |
+| `patch(from, to)` | Gives the bytes that turn one frame into another, which may be later, earlier or the same. If both are refused, the reason is `from`'s. |
+| `apply_patch(patch)` | Turns the present heap from a patch's start into its end. That takes no snapshot, and can be rolled back. It fails with `:damaged` if the patch is, or if it would leave bookkeeping that `from_bytes` refuses, and with `:does_not_fit` if the heap's size or checksum isn't the start's. |
 
 A block that isn't live, a field outside its block and a link to no live block all fail with an
 `AccessError`. There are two mistakes that the arena can't catch:
@@ -101,6 +111,9 @@ The 8 bytes of `rollback` give 0xc17bc41a30af4807. The checksum catches accident
 | 28 | 20 × `n` | For each of those, in ascending order: its number `i` in 4 bytes, and the end's 16 bytes |
 | 28 + 20 × `n` | 8 | The checksum of all the patch's bytes before this |
 
+A patch that breaks this format, lists a piece outside its heap, or fits but doesn't lead to the end's
+checksum is damaged.
+
 ## The demo
 
 demo/ plays a small fight between two peers whose buttons arrive up to 8 frames late. They compare
@@ -137,6 +150,15 @@ field. bench/odd_loads.stet times that, and other loads that are unlike a match.
 Leave the heap some room. Once no gap is an eighth larger than a block, `allocate` may look at every
 gap of about that size. With 15,000 of them, that takes 0.1 to 0.4 ms a call.
 
+An arena's first checksum or patch reads the whole heap, which takes about 1 ms for 8 MiB. From then
+on, each snapshot keeps the checksum up to date from the pages that were written. In the match above,
+that adds about 15 microseconds to each frame played, and a frame's patch takes about 30 more. A game
+that never asks pays nothing. These calls briefly take up to a few times the size of the pages
+written: to rewrite all of a 2 GiB heap, patch it and apply that peaked at 11 GB.
+
+`apply_patch` reads the whole heap each time. On 8 MiB or more it takes up to twice as long as
+`from_bytes`. On 64 KiB it takes about 10 microseconds, where `from_bytes` takes 3.
+
 ## What's proved
 
 These hold of every arena that comes from `Arena(…)` or `from_bytes`, after any calls. The claims are
@@ -157,6 +179,13 @@ panic.
 - **Links survive a move.** `get_link`, `root` and `follow_link` lead to the block that `set_link`
   or `set_root` stored. They do in a copy too, and `follow_link` does for a block's links wherever
   in a buffer the copy is.
+- **A frame's copy has the bytes that a rollback to it gives,** and its checksum is the formula's for
+  those bytes, whatever led to them. So is `checksum` of a heap's plain bytes.
+- **A spectator who has a patch's start, and accepts the patch, has its end,** byte for byte.
+- **Asking for a copy, a checksum or a patch changes no byte, frame or saved-page count.** It's
+  refused for exactly the frames that a rollback is, and for the same reason.
+- **No patch can damage the bookkeeping or the snapshots.** Every rule here still holds after any
+  bytes are given to `apply_patch`. None can make it panic or hang while it reads and checks them.
 - **A call that fails changes nothing.**
 - A new arena has the history that was asked for, and its size is rounded up by less than a page.
 - `from_bytes` changes no byte, and no bytes can make it panic or hang.
@@ -165,6 +194,15 @@ panic.
 
 - `from_bytes` accepts the bytes of a real arena. The proofs say only that the rules above hold of
   what it accepts.
+- `apply_patch` accepts a real patch that fits, and gives the right refusal for one that's cut,
+  lengthened, corrupted or crafted, or that doesn't fit. It accepts the same damaged heaps as
+  `from_bytes` does. Once a patch has passed its checks, its writes are like any others, and are only
+  tested not to panic.
+- A patch has exactly the format above, as compared with a plain version that has both frames whole.
+  So it depends only on their bytes, and is no larger than that says.
+- Different bytes have different checksums, in samples where bits are set or values change places.
+- Checksums and patches after the first don't cost more on a larger heap: test/asking_cost.stet times
+  them on 64 KiB and 512 MiB, when every frame asks and when every 100th does.
 - Only pages that were written are dirty, as compared with a plain version, and the snapshots hold
   at most twice their size. A frame's cost doesn't grow with the heap: test/heap_size.stet times the
   same frames on 64 KiB and 512 MiB, and test/first_snapshot.stet times an arena's first snapshot.
@@ -174,7 +212,7 @@ panic.
 - Contents and links survive any mix of allocations, frees, rollbacks and moves, as compared with a
   Map of objects. A replay or a copy ends with the same bytes as the original.
 - A sample heap with any one bit flipped is either refused or still allocates correctly. A change to
-  a block's contents isn't noticed, so send a checksum with a heap that might be damaged.
-- A 2 GiB heap works, with links from one end to the other.
+  a block's contents isn't noticed, so send its `checksum` with a heap that might be damaged.
+- A 2 GiB heap works, with links and patches from one end to the other.
 
 The remaining indexes and sums in the allocator and the snapshot ring are checked at run time.
