@@ -62,6 +62,7 @@ fn would_pass(edit bytes: [u8], changes: [Change], passes: pure fn([u8]) -> Bool
   spec before = bytes
   var originals = List.filled(changes.size, [u8(0); piece_size])
   for index, change in changes {
+    // These are all read before any is written, so they undo even a piece that comes twice.
     invariant every done in 0..index {
       originals[done][..] == bytes.chunk(changes[done].piece, piece_size)
     }

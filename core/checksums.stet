@@ -31,8 +31,6 @@ pub simd fn of_bytes(bytes: [u8]) -> u64 {
 
       sums[lane] = sums[lane] +% term(row * lanes + lane, pieces.chunk(lane, piece_size))
     }
-
-    proof row_added(bytes, row, earlier, sums)
   }
 
   var sum = u64(bytes.size)

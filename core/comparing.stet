@@ -49,10 +49,8 @@ fn add_pages<size>(edit excerpt: Excerpt, bytes: [u8], saved: Copies<size>, from
   claim is_excerpt(excerpt, bytes) and has_pages_of(excerpt, saved, from, to)
   claim every page: Int { excerpt.has(page) or not (old excerpt).has(page) }
 
-  spec before = excerpt
   for number in from..to {
     invariant is_excerpt(excerpt, bytes) and has_pages_of(excerpt, saved, from, number)
-    invariant every page: Int { excerpt.has(page) or not before.has(page) }
 
     prove every at in 0..max_heap_size {
       saved.earliest(from, number + 1, at)
@@ -76,7 +74,6 @@ fn Pages.undo_in(self, edit excerpt: Excerpt, from: Int, to: Int) {
 
   spec before = excerpt
   for index in reverse from..to {
-    invariant same_pages(excerpt, before)
     invariant if @is_valid() and @shows(before, to) { @shows(excerpt, index) }
 
     proof if @is_valid() { undoing(self, index) }

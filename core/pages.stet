@@ -420,18 +420,15 @@ pub fn Pages.copy_of(self, frame: Int) -> List<u8> fails RollbackError {
   @check_frame(frame)
   var bytes = copy @bytes
   for index in reverse frame - @oldest_frame..@marks.size {
-    invariant bytes.size == @bytes.size
     invariant if @is_valid() {
       every at in 0..bytes.size { bytes[at] == @byte_in(index, at) }
     }
 
-    proof if @is_valid() { undoing(self, index) }
     (start, end) = (@mark(index), @mark(index + 1))
     @whole_pages.restore_run(start.whole_pages, end.whole_pages, edit bytes[..])
     @pieces.restore_run(start.pieces, end.pieces, edit bytes[..])
   }
 
-  proof if @is_valid() { marks_are_in_order(@ring(), @wear) }
   bytes
 }
 

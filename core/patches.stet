@@ -117,8 +117,6 @@ fn decode(bytes: [u8]) -> Patch fails PatchError {
   heap_size = bytes.load_le32(heap_size_at)
   var changes = List<Change>()
   for index in 0..count {
-    invariant changes.size == index and lists(bytes, changes)
-
     at = changes_at + index * change_size
     change = Change(bytes.load_le32(at), bytes[at + 4..at + change_size])
     if change.piece >= heap_size / piece_size { fail :damaged }

@@ -34,17 +34,6 @@ spec fn lane_total(sums: [u64; lanes]) -> Int {
   Int(sums[0]) + sums[1] + sums[2] + sums[3] + sums[4] + sums[5] + sums[6] + sums[7]
 }
 
-proof fn row_added(bytes: [u8], row: Int, before: [u64; lanes], after: [u64; lanes]) {
-  require row >= 0, wrapped(lane_total(before)) == wrapped(total(bytes, row * lanes))
-  require every lane in 0..lanes {
-    after[lane] == before[lane] +% term_at(bytes, row * lanes + lane)
-  }
-
-  claim wrapped(lane_total(after)) == wrapped(total(bytes, (row + 1) * lanes)) by {
-    unfold total(bytes, (row + 1) * lanes) 8
-  }
-}
-
 // How much the first `count` terms change by, counting only the pieces in `done`.
 spec fn drift(start: [u8], end: [u8], done: SpecSet<Int>, count: Int) -> Int {
   if count <= 0 { return 0 }

@@ -79,8 +79,6 @@ proof fn unsaved_byte_agrees(pages: Pages, from: Int, to: Int, at: Int) {
     or pages.pieces.earliest(ring.first_piece(from), ring.first_piece(to), at) is not none
 
   if from < to {
-    marks_are_in_order(ring, pages.wear)
-    undoing(pages, from)
     unsaved_byte_agrees(pages, from + 1, to, at)
     copies.runs_join(
       pages.whole_pages,
