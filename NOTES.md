@@ -24,6 +24,8 @@ None.
 12. After an arena's first checksum or patch, the rest cost only the pages that were written, however
     large the heap is and however seldom I ask.
 13. The checksum's formula and the patch's format, which README.md gives, never change.
+14. An emptied heap has exactly the bytes of a new one of its size, whatever was in it.
+15. A game that never empties its heap pays nothing for being able to, in speed or in its bytes.
 
 ## Other rules
 - A new arena has no snapshot, and its first is frame 0.
@@ -36,7 +38,12 @@ None.
 - A large `history` costs memory only as it fills. Memory for saved pages and pieces grows to about
   the most of each that the ring has held at once, and is then reused. A page can take up to twice
   its size in one frame, if pieces of it were saved before the whole was.
+- Emptying the heap can be rolled back, by rule 2, so the old round's pages stay saved while a frame
+  from before can be restored. Their memory is given back once the last such frame is forgotten, or
+  the emptying is rolled back.
 - Blocks never move within a heap, so there's no compaction.
 - A patch's own damage is looked for first, then whether it fits, and then what it would leave. So a
   crafted patch that would break the bookkeeping just doesn't fit a heap other than its start.
 - Applying a patch counts as writing only the pages that it lists.
+- Emptying the heap counts as writing only the pages that weren't all zeros, and the one or two that
+  aren't all zeros in a new heap.
