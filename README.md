@@ -60,6 +60,7 @@ fn main() {
 | `snapshot()` | Saves the heap, and returns the frame's number. |
 | `roll_back(frame)` | Restores a frame in `oldest_frame()..next_frame()`, and forgets later ones. Otherwise it fails with `:too_old` or `:not_saved`. |
 | `allocate(size)`, `free(block)` | Gives a zeroed `Block` or fails with `OutOfSpace`, and takes one back. |
+| `clear()` | Empties the heap for a new round, which leaves exactly the bytes of a new arena of its size. That takes no snapshot, so frame numbers go on, and it can be rolled back. |
 | `get_u8`, `get_i32`, `get_u64`, and `set_` for each | Reads or writes a number at an offset in a block. |
 | `get_bytes`, `edit_bytes` | Lends part of a block, to read or to change in place. |
 | `get_link`, `set_link`, `root`, `set_root` | Follows or sets a 4-byte link, which may be none. |

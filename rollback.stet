@@ -269,6 +269,13 @@ pub fn Arena.free(edit self, block: Block) fails AccessError {
   allocator.free(edit @pages, block.header())
 }
 
+// Empties the heap, which leaves the bytes of a new arena. That's a write like any other, so it
+// takes no snapshot, and can be rolled back. It reads the whole heap once.
+pub fn Arena.clear(edit self) {
+  @pages.wipe()
+  allocator.format(edit @pages)
+}
+
 pub inline fn Arena.is_live(self, block: Block) -> Bool {
   allocator.is_live(@pages.bytes, block.header())
 }

@@ -20,6 +20,8 @@ import ./links { Position, max_heap_size }
 pub const page_size = 1024
 pub const piece_size = 16
 
+const blank_page = [u8(0); page_size]
+
 // A clean page has no wear. A piece adds 1, so a page is saved whole before its pieces take more
 // room than that would. Fields tend to be written in runs, so one of those adds more.
 const max_wear = 48
@@ -172,6 +174,15 @@ pub inline fn Pages.writable_piece(edit self, at: Int) -> edit [u8] {
 pub inline fn Pages.writable_first_page(edit self) -> edit [u8] {
   if @wear[0] != saved_whole { @save_page(0) }
   @bytes[..page_size]
+}
+
+// Sets every byte to 0. A page that's all zeros already isn't written, so it isn't saved.
+pub fn Pages.wipe(edit self) {
+  @close_window()
+  for page in 0..@wear.size {
+    if @bytes.chunk(page, page_size) == blank_page { continue }
+    @writable(page * page_size, page_size).fill(0)
+  }
 }
 
 // Returns a field's position, if it's in the window.

@@ -1,23 +1,7 @@
 // Copies, checksums and patches of past frames, in a fight between Ana and Bo.
-import rollback { Arena, Block, checksum }
+import rollback { Arena, checksum }
+import ./fight { health, opponent, the_fight }
 import ./plain
-
-const health = 0
-const opponent = 4
-
-// Bo's health is 100 in frame 0, 91 in frame 1 and 99 in frame 2.
-fn the_fight() -> (Arena, Block, Block) {
-  var arena = Arena(64 << 10, 9)
-  (ana, bo) = (arena.allocate(8), arena.allocate(8))
-  arena.set_root(ana)
-  arena.set_link(ana, opponent, bo)
-  for level in [i32(100), 91, 99] {
-    arena.set_i32(bo, health, level)
-    _ = arena.snapshot()
-  }
-
-  (arena, ana, bo)
-}
 
 fn health_of_opponent(arena: Arena) -> i32 {
   ana = arena.root() else panic("Ana is the root")

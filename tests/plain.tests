@@ -59,6 +59,16 @@ pub fn Plain.become(edit self, end: [u8]) {
   }
 }
 
+// Leaves the bytes of a new heap. A page isn't written if it's all zeros both before and after.
+pub fn Plain.clear(edit self) {
+  new = Plain(@bytes.size, @history).bytes
+  for at in 0..new.size by 1024 {
+    if @bytes[at..at + 1024].any(byte => byte != 0) or new[at..at + 1024].any(byte => byte != 0) {
+      @write(at, new[at..at + 1024])
+    }
+  }
+}
+
 pub fn Plain.forget_snapshots(edit self) { @kept.clear() }
 
 pub fn Plain.saved_pages(self) -> Int { @kept.sum(kept => kept.pages_written_since.size) }

@@ -20,6 +20,7 @@ type Step =
   | allocate(BlockSize)
   | choose(u8)
   | free
+  | clear
   | read(Field, Place)
   | write(Field, Place, u8)
   | snapshot
@@ -50,6 +51,10 @@ fn run(heap_size: Size, history: History, steps: [Step]) -> Twins {
       :free => if twins.block() is some(block) {
         expect outcome(() => twins.arena.free(block))
           == outcome(() => twins.plain.free(block.position))
+      }
+      :clear => {
+        twins.arena.clear()
+        twins.plain.clear()
       }
       :read(field, place) => if twins.block() is some(block) {
         offset = twins.offset_of(place, block, offset)
@@ -238,6 +243,14 @@ test "the same holds in a long run, on a crowded heap or a roomy one" (
 ) {
   heap_size = if seed % 2 == 0 { 13 * 1024 } else { 70 * 1024 }
   expect run(heap_size, history, random_steps(seed, 1500)).arena.next_frame() > 0
+}
+
+// The long run above never empties the heap, which lets it get crowded.
+test "the same holds in a match of many rounds" (history: History, seed: u32) {
+  var rng = random.new(seed), steps = random_steps(seed, 600)
+  for _ in 0..12 { steps.insert(rng.below(steps.size), :clear) }
+  expect run(if seed % 2 == 0 { 13 * 1024 } else { 70 * 1024 }, history, steps).arena.next_frame()
+    > 0
 }
 
 test "a damaged heap opens, or is patched to, exactly when the plain version finds it sound" (
