@@ -114,6 +114,20 @@ pub fn Copies.drop_before<size>(edit self, number: Int) {
   @first = number
 }
 
+// Gives back the room that no copy is in, unless that's no more than growing would have left.
+pub fn Copies.shrink<size>(edit self) {
+  (first, count) = (@first, @end() - @first)
+  if @origins.size - count <= count / 8 { return }
+  self = Copies {
+    contents: List.filled_by(count, index => @contents[@slot_of(first + index)]),
+    origins: List.filled_by(count, index => @origins[@slot_of(first + index)]),
+    end_slot: count,
+    free_until: count,
+    first,
+    number_of_slot_0: first,
+  }
+}
+
 // Of the copies from `number` on, keeps just the earliest of each piece, so that a piece which
 // every frame wrote is restored once. `seen` is scratch space, with a 0 for each piece of the heap.
 pub fn Copies.cancel_repeats<size>(edit self, number: Int, edit seen: [u8]) {

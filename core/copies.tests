@@ -1,4 +1,4 @@
-type Step = push(u8) | push_run(u8, u8) | drop_oldest(u8) | pop_newest(u8)
+type Step = push(u8) | push_run(u8, u8) | drop_oldest(u8) | pop_newest(u8) | shrink
 
 test "it agrees with a plain list as it wraps around and grows" (steps: List<Step>) {
   var copies = Copies<2>(), held = List<(u32, List<u8>)>(), most_held = 0
@@ -16,6 +16,10 @@ test "it agrees with a plain list as it wraps around and grows" (steps: List<Ste
       :drop_oldest(count) => {
         held.remove_range(0, count % (held.size + 1))
         copies.drop_before(copies.end() - held.size)
+      }
+      :shrink => {
+        copies.shrink()
+        most_held = held.size
       }
       :pop_newest(kept) => {
         left = kept % (held.size + 1)

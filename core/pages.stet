@@ -77,6 +77,10 @@ pub type Pages {
   pieces: Copies<piece_size> = Copies(),
   whole_pages: Copies<page_size> = Copies(),
 
+  // For each wipe that can still be undone, the frame that came before it. A wipe can save as much
+  // as the whole heap, which is too much room to keep for later frames.
+  wipes: Deque<Int> = Deque(),
+
   dirty: DirtyList,
 
   // The sum of its count over all the frames before.
@@ -179,10 +183,21 @@ pub inline fn Pages.writable_first_page(edit self) -> edit [u8] {
 // Sets every byte to 0. A page that's all zeros already isn't written, so it isn't saved.
 pub fn Pages.wipe(edit self) {
   @close_window()
+  newest = @next_frame - 1
+  if not @marks.is_empty() and @wipes.last() != newest { @wipes.push_back(newest) }
   for page in 0..@wear.size {
     if @bytes.chunk(page, page_size) == blank_page { continue }
     @writable(page * page_size, page_size).fill(0)
   }
+}
+
+// Gives back the room of any wipe that was just forgotten or undone. After a snapshot or a
+// rollback, nothing has been written since the newest frame.
+fn Pages.release_wipes(edit self) {
+  count = @wipes.size
+  while @wipes.first() is some(frame) and frame < @oldest_frame { @wipes.pop_front() }
+  while @wipes.last() is some(frame) and frame >= @next_frame - 1 { @wipes.pop_back() }
+  if @wipes.size < count { @whole_pages.shrink() }
 }
 
 // Returns a field's position, if it's in the window.
@@ -360,6 +375,7 @@ pub fn Pages.snapshot(edit self) -> Int {
     frame_added(before.ring(), before.wear, after, @wear, @bytes, forgotten)
   }
 
+  if not @wipes.is_empty() { @release_wipes() }
   @next_frame - 1
 }
 
@@ -416,6 +432,8 @@ pub fn Pages.roll_back(edit self, frame: Int) fails RollbackError {
     frames_dropped(ring, before.wear, after, @wear, target)
     prove @bytes == ring.frames[target]
   }
+
+  if not @wipes.is_empty() { @release_wipes() }
 }
 
 // Refuses a frame that can't be restored.

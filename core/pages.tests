@@ -40,6 +40,70 @@ test "one busy frame doesn't make the pool grow again each time around the ring"
   expect pages.whole_pages.capacity() == 16 and pages.pieces.capacity() == 4
 }
 
+fn fill_and_wipe(edit pages: Pages) {
+  pages.writable(0, pages.bytes.size).fill(1)
+  pages.wipe()
+}
+
+test "a wipe takes no room before the first snapshot" {
+  var pages = blank(64, 4)
+  fill_and_wipe(edit pages)
+  expect pages.whole_pages.capacity() == 0 and pages.pieces.capacity() == 0
+}
+
+test "a wipe's room is given back when its frame is forgotten, even if smaller wipes follow" {
+  history = each(1, 4)
+  var pages = Pages(List.filled(64 * page_size, u8(1)), history, 0)
+  _ = pages.snapshot()
+  pages.wipe()
+  wipes_again = each(false, true)
+  for _ in 0..history {
+    expect pages.copy_of(0).all(byte => byte == 1)
+    _ = pages.snapshot()
+    pages.writable(0, page_size).fill(2)
+    if wipes_again { pages.wipe() }
+  }
+
+  expect pages.whole_pages.capacity() == history and pages.pieces.capacity() == 0
+}
+
+test "each of two wipes gives its room back in turn" {
+  var pages = blank(64, 2)
+  for _ in 0..2 {
+    _ = pages.snapshot()
+    fill_and_wipe(edit pages)
+  }
+
+  for pages_left in [64, 0] {
+    _ = pages.snapshot()
+    expect pages.whole_pages.capacity() == pages_left
+  }
+}
+
+test "a wipe's room is given back when it's undone" {
+  var pages = Pages(List.filled(64 * page_size, u8(1)), 9, 0)
+  _ = pages.snapshot()
+  pages.writable(0, page_size).fill(2)
+  _ = pages.snapshot()
+  pages.wipe()
+  for _ in 0..each(0, 1, 3) { _ = pages.snapshot() }
+  frame = each(0, 1)
+  pages.roll_back(frame)
+  expect pages.whole_pages.capacity() == frame
+  pages.roll_back(0)
+  expect pages.bytes.all(byte => byte == 1)
+}
+
+test "once a wipe is gone, a busy frame's room is kept for the next one again" {
+  var pages = blank(16, 2)
+  _ = pages.snapshot()
+  fill_and_wipe(edit pages)
+  for _ in 0..2 { _ = pages.snapshot() }
+  pages.writable(0, 16 * page_size).fill(1)
+  for _ in 0..5 { _ = pages.snapshot() }
+  expect pages.whole_pages.capacity() == 16
+}
+
 // What the ring really holds. `saved_pages()` is only a count that's kept beside it.
 fn Pages.held_bytes(self) -> Int {
   (@pieces.end() - @pieces.first) * piece_size
