@@ -1,6 +1,6 @@
 // Rules that take several calls to state. Nothing runs these functions: they're here to be proved.
 import ./core/allocator { header_size }
-import ./rollback { AccessError, Arena, Block, checksum, follow_link }
+import ./rollback { AccessError, Arena, Block, History, checksum, follow_link }
 
 // Whatever a game writes to the bytes that it's lent, the arena stays valid and keeps its frames.
 pub fn overwrite(edit arena: Arena, block: Block, offset: Int, data: [u8]) fails AccessError {
@@ -63,6 +63,19 @@ pub fn confirm_and_follow(
   spectator.apply_patch(arena.patch(from, to))
   arena.roll_back(to)
   answers
+}
+
+// Whatever was in it, an emptied heap has the bytes of a new one of its size, so nothing is left of
+// the old round.
+pub fn empty_and_compare(edit arena: Arena, history: History) -> Arena {
+  claim arena.bytes() == result.bytes() and arena.bytes().size == (old arena).bytes().size
+  claim every block: Block { not arena.is_live(block) }
+  claim arena.root() returns root and root is none
+
+  new = Arena(arena.bytes().size, history)
+  arena.clear()
+  proof allocator.new_heaps_are_equal(arena.bytes(), new.bytes())
+  new
 }
 
 // A live block lies between the bookkeeping and the heap's end, and ends before any later header.

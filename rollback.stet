@@ -113,6 +113,7 @@ pub spec fn Arena.has_frames_of(self, other: Arena) -> Bool {
 pub fn Arena.new(size: HeapSize, history: History) -> Arena {
   claim result.is_valid() and result.oldest_frame() == 0 and result.next_frame() == 0
   claim result.history() == history and size <= result.bytes().size < size + page_size
+  claim allocator.is_new(result.bytes())
 
   var heap = Pages(List.filled(size.round_up(page_size), u8(0)), history, 0)
   allocator.format(edit heap)
@@ -272,6 +273,9 @@ pub fn Arena.free(edit self, block: Block) fails AccessError {
 // Empties the heap, which leaves the bytes of a new arena. That's a write like any other, so it
 // takes no snapshot, and can be rolled back. It reads the whole heap once.
 pub fn Arena.clear(edit self) {
+  claim allocator.is_new(@bytes()) and @bytes().size == (old self).bytes().size
+  claim @next_frame() == (old self).next_frame()
+
   @pages.wipe()
   allocator.format(edit @pages)
 }

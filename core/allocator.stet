@@ -46,7 +46,9 @@ const cache_line = 64
 // Lays out an empty heap in bytes that are all 0.
 pub fn format(edit pages: Pages) {
   claim pages.can_undo(old pages)
-  claim if every byte in old pages.bytes { byte == 0 } { is_sound(pages.bytes) }
+  claim if every byte in old pages.bytes { byte == 0 } {
+    is_sound(pages.bytes) and is_new(pages.bytes)
+  }
 
   spec blank = pages.bytes
   size = pages.bytes.size
@@ -56,7 +58,10 @@ pub fn format(edit pages: Pages) {
   set_top_word(edit pages, free_bytes_at, u32(size - start))
   spec titled = pages.bytes
   add_gap(edit pages, start, size - start)
-  proof if every byte in blank { byte == 0 } { formatted(blank, titled, pages.bytes) }
+  proof if every byte in blank { byte == 0 } {
+    formatted(blank, titled, pages.bytes)
+    formatted_as_new(blank, titled, pages.bytes)
+  }
 }
 
 // Returns the position of a new block whose contents are `size` zeros, or none if no gap fits it.
@@ -256,6 +261,7 @@ inline fn next_bin_in_use(bytes: [u8], bin: Bin) -> Bin? {
 
 inline fn add_gap(edit pages: Pages, at: Position, span: Span) {
   claim pages.can_undo(old pages) and lists(old pages.bytes, pages.bytes, at, span)
+  claim lists_alone(old pages.bytes, pages.bytes, at, span)
 
   bin = bin_of(span)
   next = links.follow(pages.bytes, first_gap_at(bin))
@@ -379,6 +385,9 @@ inline fn flip_bin_bit(edit pages: Pages, bin: Bin) {
   claim pages.can_undo(old pages)
   claim changes_only(old pages.bytes, pages.bytes, bin_bits_at, first_gaps_at)
   claim same_bin_bits(old pages.bytes, pages.bytes, bin)
+  claim changes_only(old pages.bytes, pages.bytes, bin_word(bin), bin_word(bin) + 4)
+  claim word_at(pages.bytes, bin_word(bin))
+    == word_at(old pages.bytes, bin_word(bin)) ^ bin_mask(bin)
 
   at = bin_bits_at + bin / 32 * 4
   set_top_word(edit pages, at, pages.bytes.load_le32(at) ^ (u32(1) << (bin % 32)))

@@ -116,6 +116,8 @@ pub fn Copies.drop_before<size>(edit self, number: Int) {
 
 // Gives back the room that no copy is in, unless that's no more than growing would have left.
 pub fn Copies.shrink<size>(edit self) {
+  claim @is_end_of(old self, old @first)
+
   (first, count) = (@first, @end() - @first)
   if @origins.size - count <= count / 8 { return }
   self = Copies {

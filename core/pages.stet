@@ -182,10 +182,16 @@ pub inline fn Pages.writable_first_page(edit self) -> edit [u8] {
 
 // Sets every byte to 0. A page that's all zeros already isn't written, so it isn't saved.
 pub fn Pages.wipe(edit self) {
+  claim @bytes.size == (old @bytes).size and every byte in @bytes { byte == 0 }
+  claim @can_undo(old self) and @has_no_window()
+
+  spec before = self
   @close_window()
   newest = @next_frame - 1
   if not @marks.is_empty() and @wipes.last() != newest { @wipes.push_back(newest) }
   for page in 0..@wear.size {
+    invariant @can_undo(before) and every at in 0..page * page_size { @bytes[at] == 0 }
+
     if @bytes.chunk(page, page_size) == blank_page { continue }
     @writable(page * page_size, page_size).fill(0)
   }
@@ -194,10 +200,15 @@ pub fn Pages.wipe(edit self) {
 // Gives back the room of any wipe that was just forgotten or undone. After a snapshot or a
 // rollback, nothing has been written since the newest frame.
 fn Pages.release_wipes(edit self) {
+  claim @can_undo(old self)
+
+  spec before = self
   count = @wipes.size
   while @wipes.first() is some(frame) and frame < @oldest_frame { @wipes.pop_front() }
   while @wipes.last() is some(frame) and frame >= @next_frame - 1 { @wipes.pop_back() }
   if @wipes.size < count { @whole_pages.shrink() }
+  spec after = Ring { ..before.ring(), whole_pages: @whole_pages }
+  proof pages_moved(before.ring(), @wear, after, @bytes)
 }
 
 // Returns a field's position, if it's in the window.

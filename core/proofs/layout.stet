@@ -163,6 +163,53 @@ spec fn same_header(before: [u8], after: [u8], at: Int) -> Bool {
     and word_at(after, at + gap_before) == word_at(before, at + gap_before)
 }
 
+// Every word is what it is in a new heap of this size, which has one gap and nothing else.
+pub spec fn is_new(bytes: [u8]) -> Bool {
+  opaque
+
+  is_whole_pages(bytes) and every at in 0..bytes.size {
+    at % 4 != 0 or word_at(bytes, at) == new_word(bytes.size, top_size(bytes), at)
+  }
+}
+
+spec fn new_word(size: Int, gap: Int, at: Int) -> Int {
+  bin = bin_for(size - gap)
+  if at == 0 { return signature }
+  if at == heap_size_at { return size }
+  if at == free_bytes_at or at == gap { return size - gap }
+  if at == bin_word(bin) { return bin_mask(bin) }
+  if at == first_gaps_at + 4 * bin { return gap - at }
+  0
+}
+
+pub proof fn new_heaps_are_equal(a: [u8], b: [u8]) {
+  require is_new(a), is_new(b), a.size == b.size
+  claim a == b
+
+  prove every at in 0..a.size { a[at] == b[at] } by {
+    prove word_at(a, at - at % 4) == word_at(b, at - at % 4)
+    unfold word_at(a, at - at % 4)
+    unfold word_at(b, at - at % 4)
+  }
+}
+
+proof fn formatted_as_new(blank: [u8], titled: [u8], after: [u8]) {
+  spec start = top_size(blank)
+
+  require is_whole_pages(blank), every byte in blank { byte == 0 }
+  require same_outside(blank, titled, 0, bin_bits_at), after.size == blank.size
+  require word_at(titled, 0) == signature, word_at(titled, heap_size_at) == blank.size
+  require word_at(titled, root_at) == 0, word_at(titled, free_bytes_at) == blank.size - start
+  require lists_alone(titled, after, start, blank.size - start)
+
+  claim is_new(after)
+
+  rest_is_unchanged(blank, titled, 0, bin_bits_at)
+  prove every at in 0..blank.size { word_at(blank, at) == 0 }
+  prove first_gap(titled, bin_for(blank.size - start)) is none
+  unfold lists_alone(titled, after, start, blank.size - start)
+}
+
 proof fn formatted(blank: [u8], titled: [u8], after: [u8]) {
   spec start = top_size(blank)
 

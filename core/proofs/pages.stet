@@ -179,6 +179,17 @@ proof fn page_added(ring: Ring, wear: [u8], after: Ring, worn: [u8], bytes: [u8]
   }
 }
 
+proof fn pages_moved(ring: Ring, wear: [u8], after: Ring, bytes: [u8]) {
+  require after.marks == ring.marks,
+    after.frames == ring.frames,
+    identical(after.pieces, ring.pieces)
+  require after.whole_pages.is_end_of(ring.whole_pages, ring.whole_pages.first)
+  require bytes.size == wear.size * page_size
+  claim if ring.is_valid(wear) and ring.covers_changes_in(bytes) {
+    after.is_valid(wear) and after.covers_changes_in(bytes)
+  }
+}
+
 // The newest frame has saved the bytes in from..to, and all that it had before.
 spec fn Ring.saves_more(self, before: Ring, size: Int, from: Int, to: Int) -> Bool {
   every at in 0..size {

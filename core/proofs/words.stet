@@ -187,6 +187,36 @@ spec fn lists(before: [u8], after: [u8], gap: Int, span: Int) -> Bool {
     }
 }
 
+// Where a bin's bit is.
+spec fn bin_word(bin: Int) -> Int { bin_bits_at + bin / 32 * 4 }
+
+spec fn bin_mask(bin: Int) -> u32 { u32(1) <<% (bin % 32) }
+
+// What `add_gap` does to every word, when the gap ends the heap and its bin was empty.
+spec fn lists_alone(before: [u8], after: [u8], gap: Int, span: Int) -> Bool {
+  opaque
+
+  bin = bin_for(span)
+  if not is_slot(before, gap) or gap + span != before.size { return true }
+  if first_gap(before, bin) is not none { return true }
+
+  every at in 0..before.size {
+    at % 4 != 0
+      or word_at(after, at)
+        == if at == gap {
+          span
+        } else if at == gap + next_gap or at == gap + previous_gap {
+          0
+        } else if at == first_gaps_at + 4 * bin {
+          gap - at
+        } else if at == bin_word(bin) {
+          Int(word_at(before, at) ^ bin_mask(bin))
+        } else {
+          Int(word_at(before, at))
+        }
+  }
+}
+
 // What `next_bin_in_use` sees in one 64-bit word of the bins' bits.
 proof fn bins_are_masked(bytes: [u8], bin: Bin, index: Int, mask: u64, bits: u64) {
   spec place = bin_bits_at + 8 * index
