@@ -1,5 +1,5 @@
-// Runs a 2 GiB heap, the largest that a link can span, through links, a rollback, a copy and a
-// patch.
+// Runs a 2 GiB heap, the largest that a link can span, through links, a rollback, a copy, a
+// patch and a new round.
 import rollback { Arena, checksum, link_size }
 
 fn confirm(holds: Bool, what: Str) {
@@ -33,4 +33,10 @@ fn main() {
   moved.apply_patch(arena.patch(frame, later))
   confirm(moved.bytes() == arena.bytes(), "a patch reaches both ends")
   confirm(checksum(arena.copy_of(frame)) == arena.checksum_of(frame), "a copy has its checksum")
+
+  arena.clear()
+  confirm(arena.bytes() == Arena(1 << 31, 1).bytes(), "an emptied heap is as new")
+  confirm(arena.saved_pages() <= 16, "only the pages that were in use are saved")
+  arena.roll_back(later)
+  confirm(arena.bytes() == moved.bytes(), "emptying is rolled back")
 }
