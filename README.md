@@ -75,9 +75,9 @@ fn main() {
 A block that isn't live, a field outside its block and a link to no live block all fail with an
 `AccessError`. There are two mistakes that the arena can't catch:
 
-- A `Block` or a link is like a pointer. If its block is freed or rolled back, and another is then
-  allocated at the same place, it refers to the new one. So clear links before you free their
-  target, and after a rollback, find your objects from `root()`.
+- A `Block` or a link is like a pointer. If its block is freed, cleared or rolled back, and
+  another is then allocated at the same place, it refers to the new one. So clear links before you
+  free their target, and after a rollback, find your objects from `root()`.
 - Copying a link's bytes to another field changes where it leads. Use `get_link` and `set_link`.
 
 ## Formats
@@ -160,6 +160,12 @@ written: to rewrite all of a 2 GiB heap, patch it and apply that peaked at 11 GB
 `apply_patch` reads the whole heap each time. On 8 MiB or more it takes up to twice as long as
 `from_bytes`. On 64 KiB it takes about 10 microseconds, where `from_bytes` takes 3.
 
+`clear` reads the whole heap once, and writes only the pages that are in use. On 8 MiB that takes
+about 1 ms if it's nearly empty, and 5 ms if it's full. Those pages stay saved while a frame of the
+old round can be restored, so a full heap takes twice its size for the next `history` snapshots.
+Then that memory is given back. If you use checksums, the first of those snapshots also hashes the
+pages: for a full 8 MiB, that takes about 18 ms, and two more heaps' worth of memory while it runs.
+
 ## What's proved
 
 These hold of every arena that comes from `Arena(…)` or `from_bytes`, after any calls. The claims are
@@ -187,6 +193,8 @@ panic.
   refused for exactly the frames that a rollback is, and for the same reason.
 - **No patch can damage the bookkeeping or the snapshots.** Every rule here still holds after any
   bytes are given to `apply_patch`. None can make it panic or hang while it reads and checks them.
+- **An emptied heap has exactly the bytes of a new one of its size,** whatever was in it, so no block
+  is live and the root is none. `clear` keeps every frame, the next frame's number and the history.
 - **A call that fails changes nothing.**
 - A new arena has the history that was asked for, and its size is rounded up by less than a page.
 - `from_bytes` changes no byte, and no bytes can make it panic or hang.
@@ -207,6 +215,8 @@ panic.
 - Only pages that were written are dirty, as compared with a plain version, and the snapshots hold
   at most twice their size. A frame's cost doesn't grow with the heap: test/heap_size.stet times the
   same frames on 64 KiB and 512 MiB, and test/first_snapshot.stet times an arena's first snapshot.
+- `clear` doesn't panic, saves only the pages that were in use, and gives back their memory once its
+  frame is forgotten or undone.
 - Reads, writes, allocations and frees, including mistaken ones, give the same answers, failures and
   bytes as a plain version that checks every access from scratch. `from_bytes` accepts the same
   damaged heaps as that does.
@@ -214,6 +224,6 @@ panic.
   Map of objects. A replay or a copy ends with the same bytes as the original.
 - A sample heap with any one bit flipped is either refused or still allocates correctly. A change to
   a block's contents isn't noticed, so send its `checksum` with a heap that might be damaged.
-- A 2 GiB heap works, with links and patches from one end to the other.
+- A 2 GiB heap works, with links and patches from one end to the other, and can be emptied.
 
 The remaining indexes and sums in the allocator and the snapshot ring are checked at run time.
