@@ -185,13 +185,10 @@ pub fn Pages.wipe(edit self) {
   claim @bytes.size == (old @bytes).size and every byte in @bytes { byte == 0 }
   claim @can_undo(old self) and @has_no_window()
 
-  spec before = self
   @close_window()
   newest = @next_frame - 1
   if not @marks.is_empty() and @wipes.last() != newest { @wipes.push_back(newest) }
   for page in 0..@wear.size {
-    invariant @can_undo(before) and every at in 0..page * page_size { @bytes[at] == 0 }
-
     if @bytes.chunk(page, page_size) == blank_page { continue }
     @writable(page * page_size, page_size).fill(0)
   }

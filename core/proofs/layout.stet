@@ -188,8 +188,6 @@ pub proof fn new_heaps_are_equal(a: [u8], b: [u8]) {
 
   prove every at in 0..a.size { a[at] == b[at] } by {
     prove word_at(a, at - at % 4) == word_at(b, at - at % 4)
-    unfold word_at(a, at - at % 4)
-    unfold word_at(b, at - at % 4)
   }
 }
 
@@ -207,7 +205,6 @@ proof fn formatted_as_new(blank: [u8], titled: [u8], after: [u8]) {
   rest_is_unchanged(blank, titled, 0, bin_bits_at)
   prove every at in 0..blank.size { word_at(blank, at) == 0 }
   prove first_gap(titled, bin_for(blank.size - start)) is none
-  unfold lists_alone(titled, after, start, blank.size - start)
 }
 
 proof fn formatted(blank: [u8], titled: [u8], after: [u8]) {
