@@ -169,8 +169,8 @@ pages: for a full 8 MiB, that takes about 18 ms, and two more heaps' worth of me
 ## What's proved
 
 These hold of every arena that comes from `Arena(…)` or `from_bytes`, after any calls. The claims are
-in rollback.stet and proved.stet. They're about calls that return or fail, so they don't rule out a
-panic.
+in rollback.stet and proved.stet. Unless a rule says so, it doesn't rule out a panic or a hang.
+Nothing is proved about how much time or memory a call takes.
 
 - **A rollback restores every byte** of its frame, free space included. It's accepted for exactly
   the frames in `oldest_frame()..next_frame()`. A snapshot forgets a frame only when the history is
@@ -178,17 +178,20 @@ panic.
 - **Live blocks never overlap** each other or the bookkeeping. `allocate` gives a new block of zeros,
   of the size that was asked for. Neither it nor `free` changes another block or the root.
 - **Freed space is never lost.** An allocation is refused only if no run of unused bytes is long
-  enough for it, and `free_bytes` is all that the blocks and the bookkeeping don't take.
-- **Every access stays inside a live block.** A field is accepted exactly when it lies in one, even
-  on the shortcut for the last block written. A link also has to be none or lead to a live block.
+  enough for its size plus 8, rounded up to 16. `free_bytes` counts every byte that the blocks and
+  the bookkeeping don't take.
+- **Every access stays inside a live block.** A field is accepted exactly when it lies in one. A link
+  also has to be none or lead to a live block.
 - **A write changes only its own field,** and so does anything that's done with the bytes from
   `edit_bytes`. A number reads back as it was written.
 - **Links survive a move.** `get_link`, `root` and `follow_link` lead to the block that `set_link`
-  or `set_root` stored. They do in a copy too, and `follow_link` does for a block's links wherever
-  in a buffer the copy is.
-- **A frame's copy has the bytes that a rollback to it gives,** and its checksum is the formula's for
-  those bytes, whatever led to them. So is `checksum` of a heap's plain bytes.
-- **A spectator who has a patch's start, and accepts the patch, has its end,** byte for byte.
+  or `set_root` stored, both in the heap and in a copy of it. `follow_link` follows a block's links
+  wherever in a buffer the copy starts.
+- **A frame's copy has the bytes that a rollback to it gives.**
+- **Frames with the same bytes have the same checksum,** whatever led to them, and `checksum` gives
+  that number from the plain bytes too.
+- **A patch turns its start into its end,** byte for byte, if `apply_patch` accepts it. That it accepts
+  the right patches, and refuses a heap that isn't the start, is only tested.
 - **Asking for a copy, a checksum or a patch changes no byte, frame or saved-page count.** It's
   refused for exactly the frames that a rollback is, and for the same reason.
 - **No patch can damage the bookkeeping or the snapshots.** Every rule here still holds after any
@@ -209,9 +212,12 @@ panic.
   tested not to panic.
 - A patch has exactly the format above, as compared with a plain version that has both frames whole.
   So it depends only on their bytes, and is no larger than that says.
+- The checksum is the number that the formula above gives. The proofs cover its sum for a whole heap,
+  but not the steps of `mix`, or bytes of other lengths.
 - Different bytes have different checksums, in samples where bits are set or values change places.
 - Checksums and patches after the first don't cost more on a larger heap: test/asking_cost.stet times
-  them on 64 KiB and 512 MiB, when every frame asks and when every 100th does.
+  them on 64 KiB and 512 MiB, when every frame asks and when every 100th does. That's with a history
+  of 9. In a long history, old frames cost much more to ask about, as REVIEWS.md shows.
 - Only pages that were written are dirty, as compared with a plain version, and the snapshots hold
   at most twice their size. A frame's cost doesn't grow with the heap: test/heap_size.stet times the
   same frames on 64 KiB and 512 MiB, and test/first_snapshot.stet times an arena's first snapshot.
@@ -223,7 +229,8 @@ panic.
 - Contents and links survive any mix of allocations, frees, rollbacks and moves, as compared with a
   Map of objects. A replay or a copy ends with the same bytes as the original.
 - A sample heap with any one bit flipped is either refused or still allocates correctly. A change to
-  a block's contents isn't noticed, so send its `checksum` with a heap that might be damaged.
+  a block's contents or to the root isn't noticed, and a small one to a block's size may not be. So
+  send its `checksum` with a heap that might be damaged.
 - A 2 GiB heap works, with links and patches from one end to the other, and can be emptied.
 
 The remaining indexes and sums in the allocator and the snapshot ring are checked at run time.
