@@ -61,3 +61,52 @@ these, but they could hurt. All have a full heap and a history of 9, and give th
   "damaged bookkeeping is refused", and warned only of damage to a block's contents.
 
 The other gaps that README.md names were settled by the ticket on checksums, so I don't list them again.
+
+## 2027-01-07, a second review, of f2a1942
+
+The code is the same as above, so that review's bugs and questions are still open. I found no wrong
+byte, lost data or panic in the package, and one more bug in speed, which is small.
+
+### What I tried
+All of it was in copies of the project, and where the first review hadn't looked.
+- Earlier versions, for rule 5. 6,000 random games of 3,000 steps, on heaps of 1 KiB to 3 MB, gave the
+  same answers, saved-page counts and bytes in c024033, 1e7a0b0, 3371a36, 372df02 and this version.
+- Their speed, for rule 15. The online match and bench/odd_loads.stet are as fast as they were before
+  checksums and before `clear`, within this machine's noise.
+- Other builds. 1,500 games that copy an `Arena` in mid-frame, and then empty, patch and roll back the
+  copy, gave the same checksums and patches in a plain build, with `--no-avx512` and with `--dev`. I
+  didn't try JavaScript, Wasm or another processor.
+- A user's project. It passes `stet release` and `stet prove deps`. One with 1,600 reads and writes
+  builds in 5 s, which is in proportion to smaller ones.
+- demo/netplay.stet, in 400 matches of 3,000 frames, with buttons that come early, late and in bursts,
+  and a spectator who joins at any frame. Each ended with an offline game's bytes.
+- The slowest single frames, large patches, written pages that lie a power of two apart, and stepping
+  back through a long history one frame at a time.
+
+### Bugs
+
+**1. Applying a large patch, such as the one for a `clear`, takes over ten times as long as opening a copy.**
+- Input: `Arena(8 << 20, 9)`. Allocate 7 MiB, fill it with 1s and take a snapshot. Then `clear`, and take
+  another. Open `copy_of(0)` with `from_bytes`, and apply `patch(0, 1)` to that.
+- Right answer: under 2 ms. README.md says of `apply_patch` that "on 8 MiB or more it takes up to twice
+  as long as `from_bytes`", with no exception for a large patch, and the ticket on patches allowed "about
+  as much as opening a copy". A patch of 5 KB does keep to that.
+- What it did: it took 11 to 13 ms, where `from_bytes` took 0.9 ms. Those are medians of 21 calls, in each
+  of two runs. So a spectator spends most of a 60 Hz frame on a knockout that ends a full round. On
+  256 MiB, with 224 MiB filled, it took 660 to 950 ms against 50 to 60 ms.
+- It doesn't need a `clear`. A patch that rewrites 1 MiB of the 8 takes four times as long as `from_bytes`.
+
+### For the owner to decide
+- **May an ordinary frame stall when the history is long?** This needs no `clear` and no checksum. Take
+  test/online_match.stet's world with a history of 18,000, which is five minutes, and play that many
+  frames. From then on, also fill a 16 KiB block in each frame. In the next 18,000 frames, the same eight
+  took 11 to 63 ms in each of three runs, where the median frame took 6 microseconds. With a history of
+  3,600 the worst took 4 to 12 ms, and with 9 there's no stall. The total is small, and NOTES.md says that
+  memory grows as the history fills, but nothing warns of a dropped frame.
+- **Should the demo's loop be safer for spectators?** README.md offers it as the one to start from. Both of
+  these go beyond what its comments allow, but each leaves a spectator's stream with a hole in it.
+  - Call `admit_spectator`, play 9 frames, and only then receive 9 `:wait`s, which were guessed right.
+    `catch_up` fails as too old, but a second call succeeds and the match goes on. The spectator then
+    refused all 28 patches. With no spectator, the first call succeeds.
+  - A second `admit_spectator` drops any patches that haven't been taken yet. The first spectator then
+    refuses the next one as not fitting.
