@@ -1,10 +1,7 @@
 // Runs a 2 GiB heap, the largest that a link can span, through links, a rollback, a copy, a
 // patch and a new round.
 import rollback { Arena, checksum, link_size }
-
-fn confirm(holds: Bool, what: Str) {
-  if not holds { panic("it isn't so that {what}") }
-}
+import ./checks { confirm }
 
 fn main() {
   var arena = Arena(1 << 31, 2)

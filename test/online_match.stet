@@ -1,7 +1,7 @@
 // Times a long online match, in which most of the work is reading and writing one field at a time,
 // and checks that it ends as it always has.
 import random
-import rollback { Arena, Block, link_size }
+import rollback { Arena, Block, History, link_size }
 
 const heap_size = 8 << 20
 const frames = 400_000
@@ -23,8 +23,9 @@ const objects_at = 0
 const fighters_at = link_size
 const effects_at = 3 * link_size
 
-fn new_world() -> Arena {
-  var arena = Arena(heap_size, max_delay + 1), rng = random.new(0)
+// Other scripts play this match too.
+pub fn new_world(history: History) -> Arena {
+  var arena = Arena(heap_size, history), rng = random.new(0)
   game = arena.allocate(effects_at + effect_count * link_size)
   arena.set_root(game)
   for side in 0..2 {
@@ -55,7 +56,7 @@ fn stir(edit arena: Arena, block: Block, offset: Int, input: i32) {
 }
 
 // The input decides what's written, and which objects are changed and replaced.
-fn play_frame(edit arena: Arena, input: i32) {
+pub fn play_frame(edit arena: Arena, input: i32) {
   game = arena.root() else panic("the world has a root")
   for side in 0..2 {
     fighter = follow(arena, game, fighters_at + side * link_size)
@@ -91,7 +92,7 @@ fn mix(hash: u64, value: u64) -> u64 { (hash.rotate_left(23) ^ value) *% 0x9e37_
 
 fn main() -> u8 {
   start = Clock.monotonic()
-  var arena = new_world(), rng = random.new(1), played = 0, pages = 0, hash: u64 = 0
+  var arena = new_world(max_delay + 1), rng = random.new(1), played = 0, pages = 0, hash: u64 = 0
   for frame in 0..frames {
     if frame >= max_delay and rng.below(3) == 0 {
       delay = rng.between(1, max_delay)
