@@ -21,8 +21,9 @@ None.
 10. No patch, however it was made, can damage my arena's bookkeeping or its snapshots, and a refused
     one changes nothing. No bytes given as a patch cause a crash or a hang.
 11. Asking for a copy, a checksum or a patch changes no byte, frame or saved-page count.
-12. After an arena's first checksum or patch, the rest cost only the pages that were written, however
-    large the heap is and however seldom I ask.
+12. After an arena's first checksum or patch, the rest cost no more for the heap's being large, a
+    frame's being old, the history's being long or my seldom asking. A patch costs only what was
+    written between its two frames.
 13. The checksum's formula and the patch's format, which README.md gives, never change.
 14. An emptied heap has exactly the bytes of a new one of its size, whatever was in it.
 15. A game that never empties its heap pays nothing for being able to, in speed or in its bytes.

@@ -151,11 +151,17 @@ field. bench/odd_loads.stet times that, and other loads that are unlike a match.
 Leave the heap some room. Once no gap is an eighth larger than a block, `allocate` may look at every
 gap of about that size. With 15,000 of them, that takes 0.1 to 0.4 ms a call.
 
-An arena's first checksum or patch reads the whole heap, which takes about 1 ms for 8 MiB. From then
-on, each snapshot keeps the checksum up to date from the pages that were written. In the match above,
-that adds about 15 microseconds to each frame played, and a frame's patch takes about 30 more. A game
-that never asks pays nothing. These calls briefly take up to a few times the size of the pages
-written: to rewrite all of a 2 GiB heap, patch it and apply that peaked at 11 GB.
+An arena's first checksum or patch goes through its heap and its history once. That takes about 1 ms
+for 8 MiB, plus 0.1 s for a minute of the match above. From then on, each snapshot records its
+checksum and the pieces that changed, which take 20 bytes each while the frame before can be restored.
+In that match, it adds about 20 microseconds and 11 KB to each frame. A game that never asks pays
+nothing.
+
+After that, a checksum is just looked up, and a patch costs only what was written between its frames,
+however old they are. A minute's 3,600 checksums and patches take about 20 ms, in any order. These
+calls briefly take up to a few times the size of the pages written: to rewrite all of a 2 GiB heap,
+patch it and apply that peaked at 11 GB. `copy_of` does cost more for an older frame, since it undoes
+every later one in its copy.
 
 `apply_patch` reads the whole heap each time. On 8 MiB or more it takes up to twice as long as
 `from_bytes`. On 64 KiB it takes about 10 microseconds, where `from_bytes` takes 3.
@@ -216,8 +222,9 @@ Nothing is proved about how much time or memory a call takes.
   but not the steps of `mix`, or bytes of other lengths.
 - Different bytes have different checksums, in samples where bits are set or values change places.
 - Checksums and patches after the first don't cost more on a larger heap: test/asking_cost.stet times
-  them on 64 KiB and 512 MiB, when every frame asks and when every 100th does. That's with a history
-  of 9. In a long history, old frames cost much more to ask about, as REVIEWS.md shows.
+  them on 64 KiB and 512 MiB, when every frame asks and when every 100th does. Nor do they cost
+  more for old frames: test/asking_age.stet times them in long histories and short ones, and
+  test/replay.stet saves a minute's replay.
 - Only pages that were written are dirty, as compared with a plain version, and the snapshots hold
   at most twice their size. A frame's cost doesn't grow with the heap: test/heap_size.stet times the
   same frames on 64 KiB and 512 MiB, and test/first_snapshot.stet times an arena's first snapshot.

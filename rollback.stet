@@ -9,7 +9,8 @@ pub module
 
 import ./core/allocator { header_size, root_at }
 import ./core/bins { granule }
-import ./core/checksums { Checksums }
+import ./core/checksums
+import ./core/journal { Journal }
 import ./core/links
 import ./core/pages { FieldSize, Pages, same_outside }
 import ./core/patches
@@ -61,7 +62,7 @@ fn Block.header(self) -> Int { @position - header_size }
 
 inline fn block_with_header(at: Int) -> Block { Block { position: at + header_size } }
 
-pub type Arena { pages: Pages, checksums: Checksums = Checksums() }
+pub type Arena { pages: Pages, journal: Journal = Journal() }
   // proved.stet says the same of `edit_bytes`, whatever is written to the bytes that it lends.
   claim every pub method except [edit_bytes] {
     if (old self).is_valid() { @is_valid() }
@@ -72,7 +73,7 @@ pub type Arena { pages: Pages, checksums: Checksums = Checksums() }
 pub spec fn Arena.is_valid(self) -> Bool {
   region = @pages.window_region()
   @pages.is_valid()
-    and @checksums.are_of(@pages.frames)
+    and @journal.is_of(@pages.frames)
     and allocator.is_sound(@pages.bytes)
     and (every frame in @pages.frames { allocator.is_sound(frame) })
     and (@pages.has_no_window()
@@ -158,7 +159,7 @@ pub fn Arena.snapshot(edit self) -> Int {
   claim @bytes_at(result) == @bytes()
   claim every frame in @oldest_frame()..result { @bytes_at(frame) == (old self).bytes_at(frame) }
 
-  @checksums.before_snapshot(@pages)
+  @journal.before_snapshot(@pages)
   @pages.snapshot()
 }
 
@@ -176,7 +177,7 @@ pub fn Arena.roll_back(edit self, frame: Int) fails RollbackError {
   }
 
   @pages.check_frame(frame)
-  @checksums.before_rollback(@pages, frame)
+  @journal.before_rollback(@pages, frame)
   @pages.roll_back(frame)
 }
 
@@ -203,8 +204,8 @@ pub fn Arena.copy_of(self, frame: Int) -> List<u8> fails RollbackError {
   @pages.copy_of(frame)
 }
 
-// The `checksum` of a frame's bytes. An arena's first checksum or patch reads the whole heap. After
-// that, each snapshot keeps the checksum up to date from the pages that were written.
+// The `checksum` of a frame's bytes. An arena's first checksum or patch reads the whole heap and
+// its history. After that, each snapshot records its checksum and the pieces that changed.
 pub fn Arena.checksum_of(edit self, frame: Int) -> u64 fails RollbackError {
   claim succeeds == @can_restore(frame)
   claim if frame < @oldest_frame() { fails :too_old }
@@ -213,7 +214,7 @@ pub fn Arena.checksum_of(edit self, frame: Int) -> u64 fails RollbackError {
   claim if succeeds and (old self).is_valid() { result == checksums.formula(@bytes_at(frame)) }
 
   @pages.check_frame(frame)
-  @checksums.of_frame(@pages, frame)
+  @journal.checksum_of(@pages, frame)
 }
 
 // The bytes that turn one frame into another, which may be later, earlier or the same. They take 36
@@ -231,8 +232,7 @@ pub fn Arena.patch(edit self, from: Int, to: Int) -> List<u8> fails RollbackErro
 
   @pages.check_frame(from)
   @pages.check_frame(to)
-  (start, end) = (@checksums.of_frame(@pages, from), @checksums.of_frame(@pages, to))
-  patches.between(@pages, from, to, start, end)
+  patches.between(@pages, edit @journal, from, to)
 }
 
 // Turns the present heap from a patch's start into its end. That's a write like any other, so it

@@ -3,7 +3,7 @@
 part proofs/checksums
 
 import splitmix { mix }
-import ./pages { Comparison, Pages, piece_size, pieces_per_page }
+import ./pages { piece_size }
 
 // With AVX-512, summing this many pieces side by side takes half the time.
 const lanes = 8
@@ -63,105 +63,4 @@ pub inline fn change(piece: Size, before: [u8], after: [u8]) -> u64 {
   require before.size == piece_size, after.size == piece_size
 
   term(piece, after) -% term(piece, before)
-}
-
-// What has to be added to one frame's checksum to get the other's.
-fn difference(pages: Pages, from: Int, to: Int) -> u64 {
-  spec start = pages.bytes_in(from)
-  spec end = pages.bytes_in(to)
-
-  claim if pages.is_valid() { formula(start) +% result == formula(end) }
-
-  comparison = pages.compare(from, to)
-  spec count = start.size / piece_size
-  spec var done = SpecSet<Int>()
-  var sum: u64 = 0
-  proof nothing_changed(start, end, count)
-  for page, contents in comparison.from {
-    invariant every piece: Int {
-      done.has(piece)
-        == (piece >= 0
-          and comparison.from.has(piece / pieces_per_page)
-          and not _rest.has(piece / pieces_per_page))
-    }
-
-    invariant if pages.is_valid() { sum == wrapped(drift(start, end, done, count)) }
-
-    spec earlier = done
-    other = comparison.to[page]
-    for index in 0..pieces_per_page {
-      invariant every piece: Int {
-        done.has(piece)
-          == (earlier.has(piece)
-            or 0 <= page * pieces_per_page <= piece < page * pieces_per_page + index)
-      }
-
-      invariant if pages.is_valid() { sum == wrapped(drift(start, end, done, count)) }
-
-      (before, after) = (contents.chunk(index, piece_size), other.chunk(index, piece_size))
-      piece = page * pieces_per_page + index
-      if before != after { sum = sum +% change(piece, before, after) }
-      prove if pages.is_valid() {
-        before == start.chunk(piece, piece_size) and after == end.chunk(piece, piece_size)
-      }
-
-      proof one_more_changed(start, end, done, piece, count)
-      spec done = done.with_key(piece)
-    }
-  }
-
-  proof if pages.is_valid() { all_changed(start, end, done, count) }
-  sum
-}
-
-// The checksums of the last few frames, ending with the newest. It's empty until one is asked for,
-// so a game that never asks pays nothing. From then on it always has the newest frame's, so the
-// whole heap is never read again.
-pub type Checksums { known: Deque<u64> = Deque() }
-
-pub fn Checksums.new() -> Checksums { Checksums {} }
-
-pub fn Checksums.of_frame(edit self, pages: Pages, frame: Int) -> u64 {
-  require pages.oldest_frame <= frame < pages.next_frame
-  claim if pages.is_valid() and (old self).are_of(pages.frames) {
-    @are_of(pages.frames) and result == formula(pages.bytes_in(frame))
-  }
-
-  if @known.is_empty() {
-    to_newest = difference(pages, pages.next_frame, pages.next_frame - 1)
-    @known.push_back(of_bytes(pages.bytes) +% to_newest)
-  }
-
-  first = pages.next_frame - @known.size
-  if frame >= first { return @known[frame - first] }
-  @known[0] +% difference(pages, first, frame)
-}
-
-pub inline fn Checksums.before_snapshot(edit self, pages: Pages) {
-  claim if pages.is_valid() and (old self).are_of(pages.frames) {
-    @are_of(pages.frames[max(pages.frames.size + 1 - pages.history, 0)..] + [pages.bytes])
-  }
-
-  newest = @known.last() else return
-  present = newest +% difference(pages, pages.next_frame - 1, pages.next_frame)
-  if @known.size == pages.history { @known.pop_front() }
-  @known.push_back(present)
-}
-
-pub inline fn Checksums.before_rollback(edit self, pages: Pages, frame: Int) {
-  require pages.oldest_frame <= frame < pages.next_frame
-  claim if pages.is_valid() and (old self).are_of(pages.frames) {
-    @are_of(pages.frames[..=frame - pages.oldest_frame])
-  }
-
-  if @known.is_empty() { return }
-  restored = @of_frame(pages, frame)
-  spec before = @known.items()
-  for undone in 0..min(pages.next_frame - frame, @known.size) {
-    invariant @known.items() == before[..before.size - undone]
-
-    @known.pop_back()
-  }
-
-  @known.push_back(restored)
 }

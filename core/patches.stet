@@ -4,6 +4,7 @@ part proofs/patches
 
 import ./allocator
 import ./checksums
+import ./journal { Journal }
 import ./pages { Change, Pages, are_inside, leads_to, piece_size, pieces_per_page, written }
 
 const signature: u32 = 0x3150_4252  // "RBP1"
@@ -30,11 +31,14 @@ PatchError is Shown {
 
 data Patch { heap_size: u32, start: u64, end: u64, changes: List<Change> }
 
-// The patch between two frames, whose checksums are `start` and `end`.
-pub fn between(pages: Pages, from: Int, to: Int, start: u64, end: u64) -> List<u8> {
-  claim if pages.is_valid() { turns(result, pages.bytes_in(from), pages.bytes_in(to)) }
+// The patch between two frames, in either order.
+pub fn between(pages: Pages, edit journal: Journal, from: Int, to: Int) -> List<u8> {
+  claim if pages.is_valid() and (old journal).is_of(pages.frames) {
+    journal.is_of(pages.frames) and turns(result, pages.bytes_in(from), pages.bytes_in(to))
+  }
 
-  changes = changes_between(pages, from, to)
+  (start, end) = (journal.checksum_of(pages, from), journal.checksum_of(pages, to))
+  changes = changes_between(pages, journal, from, to)
   patch = Patch { heap_size: u32(pages.bytes.size), start, end, changes }
   bytes = patch.encode()
   proof listing_is_exact(bytes, patch.changes)
@@ -42,13 +46,14 @@ pub fn between(pages: Pages, from: Int, to: Int, start: u64, end: u64) -> List<u
 }
 
 // The pieces that differ, in ascending order.
-fn changes_between(pages: Pages, from: Int, to: Int) -> List<Change> {
+fn changes_between(pages: Pages, journal: Journal, from: Int, to: Int) -> List<Change> {
   spec start = pages.bytes_in(from)
   spec end = pages.bytes_in(to)
 
   claim if pages.is_valid() { leads_to(result, start, end) }
 
-  comparison = pages.compare(from, to)
+  if to == from + 1 { return journal.deltas[from - pages.oldest_frame] }
+  comparison = pages.compare(from, to, journal.deltas)
   numbers = comparison.from.keys().sorted()
   var changes = List<Change>()
   for done, page in numbers {

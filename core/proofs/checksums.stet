@@ -4,13 +4,6 @@ part of checksums
 // The checksum of a whole number of pieces.
 pub spec fn formula(bytes: [u8]) -> u64 { wrapped(bytes.size + total(bytes, bytes.size / 16)) }
 
-// The checksums that are known are those of the last of these frames.
-pub spec fn Checksums.are_of(self, frames: [List<u8>]) -> Bool {
-  @known.size <= frames.size and every index in 0..@known.size {
-    @known.items()[index] == formula(frames[frames.size - @known.size + index])
-  }
-}
-
 spec fn wrapped(n: Int) -> u64 { u64(n.floor_mod(1 << 64)) }
 
 spec fn term_of(piece: Int, low: u64, high: u64) -> u64 {
