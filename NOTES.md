@@ -27,6 +27,10 @@ None.
 13. The checksum's formula and the patch's format, which README.md gives, never change.
 14. An emptied heap has exactly the bytes of a new one of its size, whatever was in it.
 15. A game that never empties its heap pays nothing for being able to, in speed or in its bytes.
+16. Room that a burst of writes took, whatever made them, is given back within 300 snapshots once no
+    restorable frame needs it. It's enough that it goes back to the runtime.
+17. Giving memory back never loses a frame that can be restored, and takes no longer with a long
+    history.
 
 ## Other rules
 - A new arena has no snapshot, and its first is frame 0.
@@ -36,9 +40,10 @@ None.
 - A block may have a size of 0.
 - Freeing a block doesn't erase it, so `bytes()` may still hold its old contents.
 - A page counts as changed once it's written, even with the value that it already had.
-- A large `history` costs memory only as it fills. Memory for saved pages and pieces grows to about
-  the most of each that the ring has held at once, and is then reused. A page can take up to twice
-  its size in one frame, if pieces of it were saved before the whole was.
+- A large `history` costs memory only as it fills. A page can take up to twice its size in one frame,
+  if pieces of it were saved before the whole was.
+- Quiet frames share their room, in lots of 64 KiB or an eighth of a smaller heap, which are given
+  back whole. So up to that much of forgotten frames' pages, and of their pieces, may outlast rule 16.
 - Emptying the heap can be rolled back, by rule 2, so the old round's pages stay saved while a frame
   from before can be restored. Their memory is given back once the last such frame is forgotten, or
   the emptying is rolled back.

@@ -170,7 +170,27 @@ every later one in its copy.
 about 1 ms if it's nearly empty, and 5 ms if it's full. Those pages stay saved while a frame of the
 old round can be restored, so a full heap takes twice its size for the next `history` snapshots.
 Then that memory is given back. If you use checksums, the first of those snapshots also hashes the
-pages: for a full 8 MiB, that takes about 18 ms, and two more heaps' worth of memory while it runs.
+pages, which takes about 18 ms for a full 8 MiB.
+
+## Memory
+
+The snapshots hold what their frames wrote, and up to a quarter more as spare room. Room that any
+burst of writes took is given back within 300 snapshots, once no frame that can be restored needs it.
+That takes about 1 ms for 60 MiB, however long the history is. It goes back to Stet's runtime, which
+may keep it for reuse, so the process doesn't always shrink.
+
+A knockout is the largest burst. Take a 256 MiB heap with 224 MiB filled and a history of 9. Empty
+it, take a snapshot, and fill it again. Both the old round and the empty heap can then be restored,
+so the peak is about three times the filled size:
+
+| The process holds | Before | At the peak | After 600 quiet frames |
+|-|-|-|-|
+| With no checksums | 237 MB | 742 MB | 242 MB |
+| With checksums | 237 MB | 1,580 MB | 245 MB |
+
+A frame can stall a little while a long history's memory grows, since the system has to supply new
+pages and the list of frames doubles. In the match above, the worst took 0.6 ms with a history of
+18,000, and 1.3 ms with 140,000.
 
 ## What's proved
 
@@ -230,6 +250,9 @@ Nothing is proved about how much time or memory a call takes.
   same frames on 64 KiB and 512 MiB, and test/first_snapshot.stet times an arena's first snapshot.
 - `clear` doesn't panic, saves only the pages that were in use, and gives back their memory once its
   frame is forgotten or undone.
+- Any burst's room is given back within 300 snapshots: tests/room.tests draws bursts of each kind, and
+  test/knockout_memory.stet measures the process. A long history doesn't slow that, as timed by
+  test/knockout_time.stet and test/giving_back.stet.
 - Reads, writes, allocations and frees, including mistaken ones, give the same answers, failures and
   bytes as a plain version that checks every access from scratch. `from_bytes` accepts the same
   damaged heaps as that does.

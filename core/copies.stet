@@ -1,8 +1,8 @@
 // A queue of copies of pieces of the heap, each `size` bytes long. Copies are added at the back,
 // and leave from the front when their frame is forgotten, or from the back when it's undone.
 //
-// It's one circular buffer for all frames, so a busy frame doesn't enlarge a buffer for each in
-// turn. Unlike a Deque, it drops any number of items at once, and doesn't double when it's full.
+// They're held in segments, which end where a frame does. Quiet frames share a segment, and a busy
+// frame is the last in its own. So its room can be given back without moving any other frame's.
 part proofs/copies
 
 import ./links { max_heap_size }
@@ -10,59 +10,114 @@ import ./links { max_heap_size }
 // Stands in for the origin of a copy that a rollback has no use for.
 const unneeded = u32.max_value()
 
-pub type Copies<size> {
+// A segment is ended once it has this many bytes, or an eighth of a small heap.
+const segment_size = 64 << 10
+
+// This many emptied segments are kept for reuse, which is enough for a usual rollback. Freeing the
+// rest at once leaves `shrink` no more to do in a long history than in a short one.
+const max_spares = 8
+
+// Holds the copies in first..end(), in its first `count` slots.
+type Segment<size> {
   contents: List<[u8; size]> = [],
 
   // Which piece of the heap each copy is of, counting in pieces of `size` bytes.
   origins: List<u32> = [],
+  first: Int = 0,
+  count: Size = 0,
+} where contents.size == origins.size and count <= origins.size
 
-  // The slots from `end_slot` up to `free_until` can be filled without looking any further.
-  end_slot: Size = 0,
-  free_until: Size = 0,
+fn Segment.end<size>(self) -> Int { @first + @count }
 
-  // Copies are numbered as they're added, and those in first..end() are held. The newest are just
-  // before `end_slot`, and any that don't fit there are at the end of the buffer.
+fn Segment.grow_by<size>(edit self, slots: Size) {
+  @contents.reserve_exact(slots)
+  @origins.reserve_exact(slots)
+  @contents.grow_by(slots, [0; size])
+  @origins.grow_by(slots, 0)
+}
+
+// The copies from `number` on, with no room to spare.
+fn Segment.rest<size>(self, number: Int) -> Segment<size> {
+  require @first <= number <= @end()
+
+  slot = number - @first
+  Segment {
+    contents: copy @contents[slot..@count],
+    origins: copy @origins[slot..@count],
+    first: number,
+    count: @count - slot,
+  }
+}
+
+// Puts the copies in from..to back in the heap, newest first.
+inline fn Segment.restore<size>(self, from: Int, to: Int, edit heap: [u8]) {
+  require @first <= from <= to <= @end()
+
+  for slot in reverse from - @first..to - @first {
+    piece = @origins[slot]
+    if piece != unneeded { heap.chunk(piece, size).copy_from(@contents[slot]) }
+  }
+}
+
+pub type Copies<size> {
+  // Each segment starts where the one before ends, and new copies go in the open one.
+  ended: Deque<Segment<size>> = Deque(),
+  open: Segment<size> = Segment {},
+  spares: List<Segment<size>> = [],
+
+  // Copies are numbered as they're added, and those in first..end() are held.
   pub readonly first: Int = 0,
-  number_of_slot_0: Int = 0,
-} where contents.size == origins.size and end_slot <= free_until <= origins.size
-  // No slot that counts as free has a copy in it.
-  claim 0 <= @first <= @number_of_slot_0 + @end_slot
-  claim @number_of_slot_0 + @free_until - @first <= @origins.size
+}
 
 pub fn Copies.new<size>() -> Copies<size> { Copies {} }
 
 // How many copies there's room for.
-pub fn Copies.capacity<size>(self) -> Size { @origins.size }
+pub fn Copies.capacity<size>(self) -> Size {
+  held = @ended.map(segment => segment.origins.size).sum()
+  held + @open.origins.size + @spares.sum(segment => segment.origins.size)
+}
 
 // The number that the next copy will get.
-pub fn Copies.end<size>(self) -> Int { @number_of_slot_0 + @end_slot }
+pub fn Copies.end<size>(self) -> Int { @open.end() }
 
-inline fn Copies.slot_of<size>(self, number: Int) -> Int {
-  slot = number - @number_of_slot_0
-  if slot < 0 { slot + @origins.size } else { slot }
+// The segment that has a copy.
+inline fn Copies.segment_of<size>(self, number: Int) -> edit Segment<size> {
+  if number >= @open.first { @open } else { @ended[@find(number)] }
+}
+
+fn Copies.find<size>(self, number: Int) -> Int {
+  // Most searches are for a recent copy.
+  var high = @ended.size - 1
+  var low = if @ended[high].first <= number { high } else { 0 }
+  while low < high {
+    middle = (low + high + 1) / 2
+    if @ended[middle].first <= number { low = middle } else { high = middle - 1 }
+  }
+
+  low
+}
+
+inline fn Copies.origin_of<size>(self, number: Int) -> edit u32 {
+  edit segment = @segment_of(number)
+  segment.origins[number - segment.first]
 }
 
 // Where in the heap a copy came from.
-pub inline fn Copies.position_of<size>(self, number: Int) -> Int {
-  Int(@origins[@slot_of(number)]) * size
-}
+pub inline fn Copies.position_of<size>(self, number: Int) -> Int { Int(@origin_of(number)) * size }
 
-pub inline fn Copies.contents_of<size>(self, number: Int) -> [u8] { @contents[@slot_of(number)] }
+pub inline fn Copies.contents_of<size>(self, number: Int) -> [u8] {
+  segment = @segment_of(number)
+  segment.contents[number - segment.first]
+}
 
 pub inline fn Copies.push<size>(edit self, heap: [u8], piece: u32) {
   require (Int(piece) + 1) * size <= heap.size
   claim @adds(old self, heap, piece, piece + 1)
 
-  spec before = self
-  while @end_slot == @free_until {
-    invariant @next() == before.next() and @keeps(before)
-
-    @make_room()
-  }
-
-  @contents[@end_slot].copy_from(heap.chunk(piece, size))
-  @origins[@end_slot] = piece
-  @end_slot += 1
+  if @open.count == @open.origins.size { @make_room() }
+  @open.contents[@open.count].copy_from(heap.chunk(piece, size))
+  @open.origins[@open.count] = piece
+  @open.count += 1
 }
 
 // Adds a copy of each piece in from..to.
@@ -70,64 +125,77 @@ pub inline fn Copies.push_run<size>(edit self, heap: [u8], from: u32, to: u32) {
   require from <= to, to * size <= heap.size
   claim @adds(old self, heap, from, to)
 
-  if to - from > @free_until - @end_slot {
+  if to - from > @open.origins.size - @open.count {
     for piece in from..to { @push(heap, piece) }
 
     return
   }
 
   count = Int(to - from)
-  edit contents = @contents[@end_slot..@end_slot + count]
-  edit origins = @origins[@end_slot..@end_slot + count]
+  edit contents = @open.contents[@open.count..@open.count + count]
+  edit origins = @open.origins[@open.count..@open.count + count]
   for index in 0..count {
     contents[index].copy_from(heap.chunk(from + index, size))
     origins[index] = u32(from + index)
   }
 
-  @end_slot += count
+  @open.count += count
 }
 
 // This is seldom needed, and `simd` keeps it from being inlined into every `push`.
 simd fn Copies.make_room<size>(edit self) {
   claim @next() == (old self).next() and @keeps(old self)
 
-  if @end() - @first == @origins.size {
-    // The new slots go between the newest copy and the oldest.
-    wrapped = @origins.size - @end_slot
-    more = @origins.size / 8 + 1
-    @contents.grow_by(more, [0; size])
-    @origins.grow_by(more, 0)
-    @contents.copy_items(@end_slot, @end_slot + more, wrapped)
-    @origins.copy_items(@end_slot, @end_slot + more, wrapped)
-  } else if @end_slot == @origins.size {
-    @number_of_slot_0 += @origins.size
-    @end_slot = 0
+  room = @open.origins.size
+  if room == 0 and @spares.pop() is some(spare) {
+    @open = Segment { ..spare, first: @open.first, count: 0 }
+    return
   }
 
-  @free_until = @origins.size - max(@number_of_slot_0 - @first, 0)
+  // A segment is likely to need as much room as the one before, unless that ended in a burst.
+  likely = min(@ended.last()?.count else 0, 2 * segment_size / size)
+  @open.grow_by(max(room / 8 + 1, likely - room))
 }
 
-pub fn Copies.drop_before<size>(edit self, number: Int) {
+// Marks the end of a frame's copies, which ends their segment if it's large enough.
+pub inline fn Copies.end_frame<size>(edit self, heap_size: Size) {
+  claim @is_end_of(old self, old @first)
+
+  if @open.count * size > min(segment_size, heap_size / 8) { @end_segment() }
+}
+
+fn Copies.end_segment<size>(edit self) {
+  end = @end()
+  if @open.origins.size - @open.count > @open.count / 4 {
+    // This room was taken by a busier frame, and mustn't be held for as long as these ones are.
+    @ended.push_back(@open.rest(@open.first))
+    @open.first = end
+    @open.count = 0
+  } else {
+    @ended.push_back(replace(edit @open, Segment { first: end }))
+  }
+}
+
+fn keep_spare<size>(edit spares: List<Segment<size>>, take segment: Segment<size>) {
+  if spares.size < max_spares and not segment.origins.is_empty() { spares.push(segment) }
+}
+
+pub inline fn Copies.drop_before<size>(edit self, number: Int) {
   require @first <= number <= @end()
   claim @is_end_of(old self, number)
 
   @first = number
+  while @ended.first() is some(oldest) and oldest.end() <= number {
+    keep_spare(edit @spares, @ended.remove(0))
+  }
 }
 
-// Gives back the room that no copy is in, unless that's no more than growing would have left.
+// Gives back the spare room. Between frames, that moves only the few copies in the open segment.
 pub fn Copies.shrink<size>(edit self) {
   claim @is_end_of(old self, old @first)
 
-  (first, count) = (@first, @end() - @first)
-  if @origins.size - count <= count / 8 { return }
-  self = Copies {
-    contents: List.filled_by(count, index => @contents[@slot_of(first + index)]),
-    origins: List.filled_by(count, index => @origins[@slot_of(first + index)]),
-    end_slot: count,
-    free_until: count,
-    first,
-    number_of_slot_0: first,
-  }
+  @spares.clear()
+  @open = @open.rest(max(@first, @open.first))
 }
 
 // Of the copies from `number` on, keeps just the earliest of each piece, so that a piece which
@@ -148,14 +216,14 @@ pub fn Copies.cancel_repeats<size>(edit self, number: Int, edit seen: [u8]) {
         or @origin(n) == unneeded and before.has(number, n, before.origin(n))
     }
 
-    slot = @slot_of(each_copy)
-    if replace(edit seen[@origins[slot]], 1) != 0 { @origins[slot] = unneeded }
+    edit piece = @origin_of(each_copy)
+    if replace(edit seen[piece], 1) != 0 { piece = unneeded }
   }
 
   for each_copy in number..end {
     invariant every piece in 0..seen.size { seen[piece] == 0 or @has(each_copy, end, piece) }
 
-    piece = @origins[@slot_of(each_copy)]
+    piece = @origin_of(each_copy)
     if piece < seen.size { seen[piece] = 0 }
   }
 
@@ -174,12 +242,11 @@ pub inline fn Copies.restore_from<size>(edit self, number: Int, edit heap: [u8])
   claim @is_start_of(old self, number)
 
   @restore_run(number, @end(), edit heap)
-  if number < @number_of_slot_0 {
-    @number_of_slot_0 -= @origins.size
-    @free_until = @origins.size
+  while number < @open.first {
+    keep_spare(edit @spares, replace(edit @open, @ended.remove(@ended.size - 1)))
   }
 
-  @end_slot = number - @number_of_slot_0
+  @open.count = number - @open.first
 }
 
 // Puts the copies in from..to back in the heap, newest first, and keeps them.
@@ -187,14 +254,11 @@ pub inline fn Copies.restore_run<size>(self, from: Int, to: Int, edit heap: [u8]
   proved require heap.size <= max_heap_size
   claim every at in 0..heap.size { heap[at] == (@earliest(from, to, at) else (old heap)[at]) }
 
-  for each_copy in reverse from..to { @restore(each_copy, edit heap) }
-}
-
-inline fn Copies.restore<size>(self, number: Int, edit heap: [u8]) {
-  proved require heap.size <= max_heap_size
-  claim every at in 0..heap.size { heap[at] == (@byte(number, at) else (old heap)[at]) }
-
-  slot = @slot_of(number)
-  piece = @origins[slot]
-  if piece != unneeded { heap.chunk(piece, size).copy_from(@contents[slot]) }
+  var end = to
+  while from < end {
+    segment = @segment_of(end - 1)
+    start = max(from, segment.first)
+    segment.restore(start, end, edit heap)
+    end = start
+  }
 }

@@ -1,7 +1,9 @@
-type Step = push(u8) | push_run(u8, u8) | drop_oldest(u8) | pop_newest(u8) | shrink
+type Step = push(u8) | push_run(u8, u8) | drop_oldest(u8) | pop_newest(u8) | end_frame | shrink
 
-test "it agrees with a plain list as it wraps around and grows" (steps: List<Step>) {
-  var copies = Copies<2>(), held = List<(u32, List<u8>)>(), most_held = 0
+test "it agrees with a plain list as segments are ended, reused and given back" (
+  steps: List<Step>,
+) {
+  var copies = Copies<2>(), held = List<(u32, List<u8>)>()
   for stamp, step in steps + [Step.push(3), :pop_newest(0)] {
     heap = List.filled_by(600, at => u8.wrap(at + stamp))
     match step {
@@ -17,9 +19,21 @@ test "it agrees with a plain list as it wraps around and grows" (steps: List<Ste
         held.remove_range(0, count % (held.size + 1))
         copies.drop_before(copies.end() - held.size)
       }
+      :end_frame => {
+        copies.end_frame(stamp % 3 * 100)
+        copies.drop_before(copies.first)  // A snapshot does both.
+      }
       :shrink => {
         copies.shrink()
-        most_held = held.size
+
+        // Only a segment that's still needed can have copies that were dropped.
+        var used = held.size
+        if copies.ended.first() is some(oldest) {
+          expect copies.first < oldest.end()
+          used += copies.first - oldest.first
+        }
+
+        expect copies.capacity() <= used + used / 4
       }
       :pop_newest(kept) => {
         left = kept % (held.size + 1)
@@ -35,19 +49,22 @@ test "it agrees with a plain list as it wraps around and grows" (steps: List<Ste
       }
     }
 
-    most_held = max(most_held, held.size)
-    expect copies.capacity() <= most_held + most_held / 8
     expect copies.end() - copies.first == held.size
     for index, (piece, contents) in held {
-      slot = copies.slot_of(copies.first + index)
-      expect copies.origins[slot] == piece and copies.contents[slot].list() == contents
+      number = copies.first + index
+      expect copies.position_of(number) == piece * 2 and copies.contents_of(number) == contents
     }
   }
 }
 
 test "only the earliest copy of each piece is left to restore" {
   var copies = Copies<2>(), seen = [u8(0); 3]
-  for piece in [u32(1), 1, 2, 1, 2, 0] { copies.push([0; 6], piece) }
+  are_apart = each(false, true)
+  for piece in [u32(1), 1, 2, 1, 2, 0] {
+    copies.push([0; 6], piece)
+    if are_apart { copies.end_frame(6) }
+  }
+
   copies.cancel_repeats(1, edit seen)
-  expect copies.origins == [1, 1, 2, unneeded, unneeded, 0]
+  expect List.filled_by(6, number => copies.origin_of(number)) == [1, 1, 2, unneeded, unneeded, 0]
 }

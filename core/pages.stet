@@ -28,6 +28,10 @@ const max_wear = 48
 const field_wear = 20
 const saved_whole = u8.max_value()
 
+// Spare room is given back once in this many snapshots, which has to be at most 300. Until then,
+// a burst of writes can reuse the room of the one before.
+const snapshots_between_releases = 256
+
 // How many snapshots are kept.
 pub type History = Int where it >= 1
 
@@ -80,6 +84,9 @@ pub type Pages {
   // For each wipe that can still be undone, the frame that came before it. A wipe can save as much
   // as the whole heap, which is too much room to keep for later frames.
   wipes: Deque<Int> = Deque(),
+
+  // Frame numbers wouldn't do for this, since rollbacks can keep them from advancing.
+  snapshots_since_release: Size = 0,
 
   dirty: DirtyList,
 
@@ -194,18 +201,25 @@ pub fn Pages.wipe(edit self) {
   }
 }
 
-// Gives back the room of any wipe that was just forgotten or undone. After a snapshot or a
-// rollback, nothing has been written since the newest frame.
-fn Pages.release_wipes(edit self) {
-  claim @can_undo(old self)
-
-  spec before = self
+// Stops keeping track of any wipe that was just forgotten or undone, and returns whether there was
+// one. After a snapshot or a rollback, nothing has been written since the newest frame.
+fn Pages.drop_wipes(edit self) -> Bool {
   count = @wipes.size
   while @wipes.first() is some(frame) and frame < @oldest_frame { @wipes.pop_front() }
   while @wipes.last() is some(frame) and frame >= @next_frame - 1 { @wipes.pop_back() }
-  if @wipes.size < count { @whole_pages.shrink() }
-  spec after = Ring { ..before.ring(), whole_pages: @whole_pages }
-  proof pages_moved(before.ring(), @wear, after, @bytes)
+  @wipes.size < count
+}
+
+// Gives back the room that no frame is using.
+fn Pages.release(edit self) {
+  claim @can_undo(old self)
+
+  spec before = self
+  @snapshots_since_release = 0
+  @pieces.shrink()
+  @whole_pages.shrink()
+  spec after = Ring { ..before.ring(), pieces: @pieces, whole_pages: @whole_pages }
+  proof copies_moved(before.ring(), @wear, after, @bytes)
 }
 
 // Returns a field's position, if it's in the window.
@@ -376,6 +390,8 @@ pub fn Pages.snapshot(edit self) -> Int {
   @next_frame += 1
   spec forgotten = @oldest_frame - before.oldest_frame
   @frames = proof_only(@frames[forgotten..] + [@bytes])
+  @pieces.end_frame(@bytes.size)
+  @whole_pages.end_frame(@bytes.size)
   @pieces.drop_before(@marks[0].pieces)
   @whole_pages.drop_before(@marks[0].whole_pages)
   spec after = ring_of(@pieces, @whole_pages, @marks, @frames)
@@ -383,7 +399,9 @@ pub fn Pages.snapshot(edit self) -> Int {
     frame_added(before.ring(), before.wear, after, @wear, @bytes, forgotten)
   }
 
-  if not @wipes.is_empty() { @release_wipes() }
+  @snapshots_since_release += 1
+  is_wipe_gone = not @wipes.is_empty() and @drop_wipes()
+  if is_wipe_gone or @snapshots_since_release == snapshots_between_releases { @release() }
   @next_frame - 1
 }
 
@@ -441,7 +459,7 @@ pub fn Pages.roll_back(edit self, frame: Int) fails RollbackError {
     prove @bytes == ring.frames[target]
   }
 
-  if not @wipes.is_empty() { @release_wipes() }
+  if not @wipes.is_empty() and @drop_wipes() { @release() }
 }
 
 // Refuses a frame that can't be restored.

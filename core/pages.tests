@@ -31,13 +31,14 @@ test "only the last few frames can be restored" {
 
 test "one busy frame doesn't make the pool grow again each time around the ring" {
   var pages = blank(16, 4)
-  for frame in 0..100 {
+  for frame in 0..1000 {
     _ = pages.snapshot()
     pages.writable(0, if frame % 5 == 0 { 16 * page_size } else { 1 }).fill(1)
-  }
 
-  // The busy frame's 16 pages are held with 3 quiet frames, or the 4 quiet ones are held together.
-  expect pages.whole_pages.capacity() == 16 and pages.pieces.capacity() == 4
+    // One busy frame's 16 pages are held at a time. The quiet frames' pieces are in one segment or
+    // two, each of which is ended at its 129th, and has grown by an eighth at a time.
+    expect pages.whole_pages.capacity() == 16 and pages.pieces.capacity() <= 2 * (129 + 129 / 8)
+  }
 }
 
 fn fill_and_wipe(edit pages: Pages) {
@@ -94,7 +95,7 @@ test "a wipe's room is given back when it's undone" {
   expect pages.bytes.all(byte => byte == 1)
 }
 
-test "once a wipe is gone, a busy frame's room is kept for the next one again" {
+test "once a wipe is gone, a busy frame's room is kept for the next one again, but not for long" {
   var pages = blank(16, 2)
   _ = pages.snapshot()
   fill_and_wipe(edit pages)
@@ -102,6 +103,8 @@ test "once a wipe is gone, a busy frame's room is kept for the next one again" {
   pages.writable(0, 16 * page_size).fill(1)
   for _ in 0..5 { _ = pages.snapshot() }
   expect pages.whole_pages.capacity() == 16
+  for _ in 5..300 { _ = pages.snapshot() }
+  expect pages.whole_pages.capacity() == 0
 }
 
 // What the ring really holds. `saved_pages()` is only a count that's kept beside it.

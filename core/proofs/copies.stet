@@ -1,17 +1,20 @@
-// What a queue of copies holds, by the copies' numbers, whichever slots they're in.
+// What a queue of copies holds, by the copies' numbers, whichever segments they're in.
 part of copies
 
 // The same as `end()`, in a proof's exact arithmetic.
-pub spec fn Copies.next<size>(self) -> Int { @number_of_slot_0 + @end_slot }
+pub spec fn Copies.next<size>(self) -> Int { @open.first + @open.count }
 
-spec fn Copies.slot<size>(self, number: Int) -> Int {
-  number - @number_of_slot_0 + if number < @number_of_slot_0 { @origins.size } else { 0 }
+spec fn Copies.holder<size>(self, number: Int) -> Segment<size> {
+  if number >= @open.first { return @open }
+  @ended.items().first_where(segment => number < segment.first + segment.count) else @open
 }
 
-spec fn Copies.origin<size>(self, number: Int) -> Int { @origins.get(@slot(number)) else unneeded }
+spec fn Copies.origin<size>(self, number: Int) -> Int {
+  @holder(number).origins.get(number - @holder(number).first) else unneeded
+}
 
 spec fn Copies.saved<size>(self, number: Int) -> [u8; size] {
-  @contents.get(@slot(number)) else [0; size]
+  @holder(number).contents.get(number - @holder(number).first) else [0; size]
 }
 
 // What a copy has for the heap's byte `at`, if it covers that.

@@ -179,10 +179,9 @@ proof fn page_added(ring: Ring, wear: [u8], after: Ring, worn: [u8], bytes: [u8]
   }
 }
 
-proof fn pages_moved(ring: Ring, wear: [u8], after: Ring, bytes: [u8]) {
-  require after.marks == ring.marks,
-    after.frames == ring.frames,
-    identical(after.pieces, ring.pieces)
+proof fn copies_moved(ring: Ring, wear: [u8], after: Ring, bytes: [u8]) {
+  require after.marks == ring.marks, after.frames == ring.frames
+  require after.pieces.is_end_of(ring.pieces, ring.pieces.first)
   require after.whole_pages.is_end_of(ring.whole_pages, ring.whole_pages.first)
   require bytes.size == wear.size * page_size
   claim if ring.is_valid(wear) and ring.covers_changes_in(bytes) {
