@@ -44,3 +44,48 @@ test "a spectator gets only confirmed frames, even when every button is as late 
     expect spectator.bytes() == offline.bytes()
   }
 }
+
+data Viewer { arena: Arena, patches: Int = 0 }
+
+fn join(edit peer: Peer) -> Viewer {
+  Viewer { arena: Arena.from_bytes(peer.admit_spectator(), 1) }
+}
+
+// Fails if a patch doesn't fit.
+fn Viewer.watch(edit self, edit peer: Peer) {
+  for patch in peer.take_patches() {
+    @arena.apply_patch(patch)
+    @patches += 1
+  }
+}
+
+fn play_on_time(edit peer: Peer, frames: Int) {
+  for _ in 0..frames {
+    peer.receive(:wait)
+    peer.tick(:forward)
+  }
+}
+
+test "admitting a second spectator keeps the first one's patches" {
+  var peer = Peer(:left)
+  var first = join(edit peer)
+  play_on_time(edit peer, 3)
+  var second = join(edit peer)
+  play_on_time(edit peer, 3)
+  first.watch(edit peer)
+  second.watch(edit peer)
+  expect first.patches == 6 and second.patches == 3
+  expect [first, second].all(viewer => viewer.arena.bytes() == peer.arena.copy_of(6))
+}
+
+test "nine late buttons that were guessed right don't fail a match that has a spectator" {
+  var peer = Peer(:left)
+  var viewer = join(edit peer)
+  for _ in 0..9 { peer.tick(:forward) }
+  for _ in 0..9 { peer.receive(:wait) }
+  expect peer.catch_up() succeeds
+  viewer.watch(edit peer)
+  play_on_time(edit peer, 20)
+  viewer.watch(edit peer)
+  expect viewer.arena.bytes() == peer.arena.copy_of(29)
+}
