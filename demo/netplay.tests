@@ -89,3 +89,45 @@ test "nine late buttons that were guessed right don't fail a match that has a sp
   viewer.watch(edit peer)
   expect viewer.arena.bytes() == peer.arena.copy_of(29)
 }
+
+type Frames = Int where 1 <= it <= max_delay + 2
+type Event = play(Frames) | arrive(Frames, Bool) | catch_up | admit | watch(u8)
+type Events = List<Event> where it.size <= 24
+
+// Takes the players' part in an event, and returns whether that succeeded.
+fn players_take(edit peer: Peer, event: Event) -> Bool {
+  {
+    match event {
+      :play(frames) => for _ in 0..frames { peer.tick(:forward) }
+      :arrive(frames, is_waiting) => for _ in 0..frames {
+        peer.receive(if is_waiting { :wait } else { :back })
+      }
+      :catch_up => peer.catch_up()
+      :admit | :watch(_) => {}
+    }
+  } catch _ {
+    return false
+  }
+
+  true
+}
+
+fn last_confirmed(peer: Peer) -> u64 { peer.checksums.last() else panic("frame 0 is confirmed") }
+
+test "spectators never change the players' match, and each is led to its last confirmed frame" (
+  events: Events,
+) {
+  var peer = Peer(:left), unwatched = Peer(:left), viewers = List<Viewer>()
+  for event in [Event.admit] + events + [Event.watch(0)] {
+    expect players_take(edit peer, event) == players_take(edit unwatched, event)
+    expect peer.checksums == unwatched.checksums
+    if event is :admit { viewers.push(join(edit peer)) }
+    if event is :watch(choice) {
+      edit viewer = viewers[choice % viewers.size]
+      viewer.watch(edit peer)
+      expect rollback.checksum(viewer.arena.bytes()) == last_confirmed(peer)
+    }
+  }
+
+  expect peer.arena.bytes() == unwatched.arena.bytes()
+}
