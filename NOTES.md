@@ -31,6 +31,8 @@ None.
     restorable frame needs it. It's enough that it goes back to the runtime.
 17. Giving memory back never loses a frame that can be restored, and takes no longer with a long
     history.
+18. In the demo's loop, each spectator gets every patch from the frame that he opened, or is plainly
+    told to join again. Having spectators never makes the players' match fail.
 
 ## Other rules
 - A new arena has no snapshot, and its first is frame 0.

@@ -120,7 +120,9 @@ checksum is damaged.
 demo/ plays a small fight between two peers whose buttons arrive up to 8 frames late. They compare
 the checksum of each confirmed frame, and a spectator joins midway and follows by patches. All three
 have to end with the same bytes as an offline game. demo/netplay.stet is the rollback loop to start
-your own from.
+your own from. It admits any number of spectators, and keeps each one's patches until he takes them
+or is dismissed. If a button is more than 8 frames late, they're told to join again, and nobody can
+until it arrives. Spectators never make the players' match fail.
 
     stet build demo/main.stet -o tmp/demo && tmp/demo
 
@@ -261,6 +263,8 @@ Nothing is proved about how much time or memory a call takes.
 - A sample heap with any one bit flipped is either refused or still allocates correctly. A change to
   a block's contents or to the root isn't noticed, and a small one to a block's size may not be. So
   send its `checksum` with a heap that might be damaged.
+- In the demo's loop, the players' match goes the same with spectators as without, and each spectator
+  gets patches that fit or is told to join again.
 - A 2 GiB heap works, with links and patches from one end to the other, and can be emptied.
 
 The remaining indexes and sums in the allocator and the snapshot ring are checked at run time.

@@ -4,7 +4,7 @@
 import random
 import rollback { Arena }
 import ./fight { Button }
-import ./netplay { Peer, max_delay }
+import ./netplay { Peer, Seat, max_delay }
 
 const match_frames = 900
 const frames_per_line = 30
@@ -24,12 +24,23 @@ fn random_script(edit rng: random.Rng, frames: Size) -> Script {
   script
 }
 
-data Spectator { arena: Arena, patches: Int = 0, patch_bytes: Int = 0 }
+data Spectator { seat: Seat, arena: Arena, patches: Int = 0, patch_bytes: Int = 0 }
 
-fn Spectator.follow(edit self, patch: [u8]) {
-  @arena.apply_patch(patch)
-  @patches += 1
-  @patch_bytes += patch.size
+fn join(edit peer: Peer) -> Spectator? {
+  admission = try peer.admit_spectator()
+  Spectator { seat: admission.seat, arena: Arena.from_bytes(admission.bytes, 1) }
+}
+
+// Returns false if the spectator has to join again.
+fn Spectator.follow(edit self, edit peer: Peer) -> Bool {
+  :patches(patches) = peer.take_patches(@seat) else return false
+  for patch in patches {
+    @arena.apply_patch(patch)
+    @patches += 1
+    @patch_bytes += patch.size
+  }
+
+  true
 }
 
 data Match { peers: [Peer; 2], spectator: Spectator }
@@ -54,13 +65,8 @@ fn play_online<E>(scripts: [Script; 2], watch: fn(Int, Arena) fails E) -> Match 
     }
 
     for side in 0..2 { peers[side].compare(peers[1 - side].checksums) }
-    if now == frames / 2 {
-      spectator = Spectator { arena: Arena.from_bytes(peers[0].admit_spectator(), 1) }
-    }
-
-    if edit spectator is some(watching) {
-      for patch in peers[0].take_patches() { watching.follow(patch) }
-    }
+    if edit spectator is some(watching) and not watching.follow(edit peers[0]) { spectator = none }
+    if spectator is none and now >= frames / 2 { spectator = join(edit peers[0]) }
 
     if now < frames { watch(now, peers[0].arena) }
   }

@@ -16,6 +16,15 @@ Desync is Shown {
   fn text(self) -> Text { "the players' heaps differ at frame {@frame}" }
 }
 
+// Stands for one spectator of one peer.
+pub type Seat { number: Int }
+
+// A spectator opens these bytes, and then follows by the patches for his seat.
+pub data Admission { seat: Seat, bytes: List<u8> }
+
+// A spectator's next patches, or word that one was missed and he has to be admitted again.
+pub type Feed = patches(List<List<u8>>) | join_again
+
 pub type Peer {
   pub readonly arena: Arena,
   side: Side,
@@ -29,9 +38,9 @@ pub type Peer {
   pub readonly checksums: List<u64>,
   pub readonly compared: Size = 0,
 
-  // For a spectator, if there is one: a patch to each snapshot that's been confirmed, until it's
-  // sent.
-  unsent_patches: List<List<u8>>? = none,
+  // For each spectator, a patch to each snapshot that's been confirmed, until he takes it.
+  unsent_patches: Map<Seat, List<List<u8>>> = Map(),
+  seats_given: Int = 0,
 
   first_wrong_frame: Int? = none,
   pub readonly rollbacks: Int = 0,
@@ -87,8 +96,20 @@ pub fn Peer.catch_up(edit self) {
 fn Peer.confirm(edit self) {
   for frame in @checksums.size..=min(@received.size, @assumed.size) {
     @checksums.push(@arena.checksum_of(frame))
-    if edit @unsent_patches is some(patches) { patches.push(@arena.patch(frame - 1, frame)) }
+    @send_patch(frame)
   }
+}
+
+// The patch's start is gone if its button was later than `max_delay`. The players can go on if it
+// was guessed right, so only the spectators lose their seats.
+fn Peer.send_patch(edit self, frame: Int) {
+  if @unsent_patches.is_empty() { return }
+  patch = @arena.patch(frame - 1, frame) catch _ {
+    @unsent_patches.clear()
+    return
+  }
+
+  for _, edit patches in @unsent_patches { patches.push(patch) }
 }
 
 // Compares the checksums that the opponent has sent so far, and fails at the first that differs.
@@ -99,13 +120,23 @@ pub fn Peer.compare(edit self, theirs: [u64]) {
   }
 }
 
-// Returns the last confirmed snapshot, for a spectator to open. Patches follow on from there.
-pub fn Peer.admit_spectator(edit self) -> List<u8> {
-  bytes = @arena.copy_of(@checksums.size - 1)
-  @unsent_patches = some([])
-  bytes
+// Gives a spectator a seat, and the last confirmed snapshot to open. That's gone while a button is
+// more than `max_delay` frames late, so he then gets none, and has to ask again later.
+pub fn Peer.admit_spectator(edit self) -> Admission? {
+  bytes = @arena.copy_of(@checksums.size - 1) catch _ { return none }
+  seat = Seat { number: @seats_given }
+  @seats_given += 1
+  @unsent_patches[seat] = []
+  Admission { seat, bytes }
 }
 
-pub fn Peer.take_patches(edit self) -> List<List<u8>> {
-  if edit @unsent_patches is some(patches) { patches.take() } else { [] }
+pub fn Peer.take_patches(edit self, seat: Seat) -> Feed {
+  if edit @unsent_patches.get(seat) is some(patches) {
+    :patches(patches.take())
+  } else {
+    :join_again
+  }
 }
+
+// Stops keeping patches for a spectator who has left.
+pub fn Peer.dismiss_spectator(edit self, seat: Seat) { @unsent_patches.swap_remove(seat) }

@@ -31,31 +31,32 @@ test "peers that played different buttons find the first frame where they differ
   expect left.compare(right.checksums) fails Desync { frame: 3 }
 }
 
+data Viewer { seat: Seat, arena: Arena, patches: Int = 0 }
+
+fn join(edit peer: Peer) -> Viewer {
+  admission = peer.admit_spectator() else panic("no button is overdue")
+  Viewer { seat: admission.seat, arena: Arena.from_bytes(admission.bytes, 1) }
+}
+
+// Returns false if he's told to join again, and fails if a patch doesn't fit.
+fn Viewer.watch(edit self, edit peer: Peer) -> Bool {
+  :patches(patches) = peer.take_patches(@seat) else return false
+  for patch in patches { @arena.apply_patch(patch) }
+  @patches += patches.size
+  true
+}
+
 test "a spectator gets only confirmed frames, even when every button is as late as it can be" {
   var peer = Peer(:left), offline = Peer(:left).arena
   for _ in 0..max_delay { peer.tick(:forward) }
-  var spectator = Arena.from_bytes(peer.admit_spectator(), 1)
+  var viewer = join(edit peer)
   for frame in 0..20 {
     button = if frame % 4 < 2 { Button.back } else { :wait }
     peer.receive(button)
     peer.tick(:forward)
-    for patch in peer.take_patches() { spectator.apply_patch(patch) }
+    expect viewer.watch(edit peer)
     fight.advance(edit offline, [:forward, button])
-    expect spectator.bytes() == offline.bytes()
-  }
-}
-
-data Viewer { arena: Arena, patches: Int = 0 }
-
-fn join(edit peer: Peer) -> Viewer {
-  Viewer { arena: Arena.from_bytes(peer.admit_spectator(), 1) }
-}
-
-// Fails if a patch doesn't fit.
-fn Viewer.watch(edit self, edit peer: Peer) {
-  for patch in peer.take_patches() {
-    @arena.apply_patch(patch)
-    @patches += 1
+    expect viewer.arena.bytes() == offline.bytes()
   }
 }
 
@@ -72,8 +73,7 @@ test "admitting a second spectator keeps the first one's patches" {
   play_on_time(edit peer, 3)
   var second = join(edit peer)
   play_on_time(edit peer, 3)
-  first.watch(edit peer)
-  second.watch(edit peer)
+  expect first.watch(edit peer) and second.watch(edit peer)
   expect first.patches == 6 and second.patches == 3
   expect [first, second].all(viewer => viewer.arena.bytes() == peer.arena.copy_of(6))
 }
@@ -84,10 +84,21 @@ test "nine late buttons that were guessed right don't fail a match that has a sp
   for _ in 0..9 { peer.tick(:forward) }
   for _ in 0..9 { peer.receive(:wait) }
   expect peer.catch_up() succeeds
-  viewer.watch(edit peer)
+  expect not viewer.watch(edit peer)
+  viewer = join(edit peer)
   play_on_time(edit peer, 20)
-  viewer.watch(edit peer)
-  expect viewer.arena.bytes() == peer.arena.copy_of(29)
+  expect viewer.watch(edit peer) and viewer.arena.bytes() == peer.arena.copy_of(29)
+}
+
+test "a spectator who leaves gets no more patches, and the others still do" {
+  var peer = Peer(:left)
+  var first = join(edit peer), second = join(edit peer)
+  play_on_time(edit peer, 2)
+  peer.dismiss_spectator(first.seat)
+  var third = join(edit peer)
+  play_on_time(edit peer, 2)
+  expect not first.watch(edit peer) and second.watch(edit peer) and third.watch(edit peer)
+  expect second.patches == 4 and third.patches == 2
 }
 
 type Frames = Int where 1 <= it <= max_delay + 2
@@ -117,15 +128,26 @@ fn last_confirmed(peer: Peer) -> u64 { peer.checksums.last() else panic("frame 0
 test "spectators never change the players' match, and each is led to its last confirmed frame" (
   events: Events,
 ) {
-  var peer = Peer(:left), unwatched = Peer(:left), viewers = List<Viewer>()
-  for event in [Event.admit] + events + [Event.watch(0)] {
+  var peer = Peer(:left), unwatched = Peer(:left), viewers = [join(edit peer)].list()
+  var was_overdue = false
+  for event in events + [Event.watch(0)] {
     expect players_take(edit peer, event) == players_take(edit unwatched, event)
     expect peer.checksums == unwatched.checksums
-    if event is :admit { viewers.push(join(edit peer)) }
+
+    // Nobody is turned away, or told to join again, unless the players ran too far ahead.
+    is_overdue = peer.own.size - (peer.checksums.size - 1) > max_delay
+    was_overdue = was_overdue or is_overdue
+    if event is :admit {
+      if is_overdue { expect peer.admit_spectator() is none } else { viewers.push(join(edit peer)) }
+    }
+
     if event is :watch(choice) {
       edit viewer = viewers[choice % viewers.size]
-      viewer.watch(edit peer)
-      expect rollback.checksum(viewer.arena.bytes()) == last_confirmed(peer)
+      if viewer.watch(edit peer) {
+        expect rollback.checksum(viewer.arena.bytes()) == last_confirmed(peer)
+      } else {
+        expect was_overdue
+      }
     }
   }
 
