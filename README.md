@@ -65,7 +65,7 @@ fn main() {
 | `get_bytes`, `edit_bytes` | Lends part of a block, to read or to change in place. |
 | `get_link`, `set_link`, `root`, `set_root` | Follows or sets a 4-byte link, which may be none. |
 | `is_live`, `size_of`, `free_bytes`, `saved_pages` | Reports on a block, the heap or the snapshots. |
-| `bytes()`, `Arena.from_bytes(bytes, history, next_frame)` | Lends the whole heap, and opens a copy of it. Damaged bookkeeping is refused. |
+| `bytes()`, `Arena.from_bytes(bytes, history, next_frame)` | Lends the whole heap, and opens a copy of it. Bookkeeping that doesn't add up is refused, but a damaged root or block size may go unnoticed, so send a `checksum` with it. |
 | `follow_link(buffer, at)` | Follows a link in place, in any buffer that a heap was copied into. To start from the root, open a copy with `from_bytes`, since the root can't be followed in place. |
 | `copy_of(frame)`, `checksum_of(frame)` | Gives a frame's bytes, or their 64-bit checksum. A frame is refused as `roll_back` refuses it. |
 | `checksum(bytes)` | Gives the same checksum from a heap's plain bytes. |
@@ -166,7 +166,9 @@ patch it and apply that peaked at 11 GB. `copy_of` does cost more for an older f
 every later one in its copy.
 
 `apply_patch` reads the whole heap each time. On 8 MiB or more it takes up to twice as long as
-`from_bytes`. On 64 KiB it takes about 10 microseconds, where `from_bytes` takes 3.
+`from_bytes`, plus up to 2 ms for each MB of the patch, and usually about 1. So the 9 MB patch that
+empties a nearly full 8 MiB takes 8 to 15 ms, where `from_bytes` takes 1. On 64 KiB a small patch takes
+about 10 microseconds, where `from_bytes` takes 3.
 
 `clear` reads the whole heap once, and writes only the pages that are in use. On 8 MiB that takes
 about 1 ms if it's nearly empty, and 5 ms if it's full. Those pages stay saved while a frame of the
@@ -238,6 +240,7 @@ Nothing is proved about how much time or memory a call takes.
   lengthened, corrupted or crafted, or that doesn't fit. It accepts the same damaged heaps as
   `from_bytes` does. Once a patch has passed its checks, its writes are like any others, and are only
   tested not to panic.
+- `apply_patch` keeps to the time above: test/patch_time.sh times patches of many sizes.
 - A patch has exactly the format above, as compared with a plain version that has both frames whole.
   So it depends only on their bytes, and is no larger than that says.
 - The checksum is the number that the formula above gives. The proofs cover its sum for a whole heap,

@@ -4,10 +4,10 @@ part of pages
 // New contents for one piece.
 pub data Change { piece: u32, contents: [u8; piece_size] }
 
-pub inline fn Change.new(piece: u32, contents: [u8]) -> Change {
-  var change = Change { piece, contents: [0; piece_size] }
-  change.contents.copy_from(contents)
-  change
+// The contents are copied in place, since building a whole Change first takes twice as long.
+pub inline fn add_change(edit changes: List<Change>, piece: u32, contents: [u8]) {
+  changes.push(Change { piece, contents: [0; piece_size] })
+  changes[changes.size - 1].contents.copy_from(contents)
 }
 
 pub spec fn are_inside(changes: [Change], size: Int) -> Bool {
@@ -43,6 +43,14 @@ pub fn Pages.write_if(edit self, changes: [Change], passes: pure fn([u8]) -> Boo
   @close_window()  // Its region may be gone, or have another size.
   for index, change in changes {
     invariant @can_undo(before) and leads_to(changes[..index], before.bytes, @bytes)
+
+    // If its pieces would wear a page out, it's saved whole straight away.
+    page = change.piece / pieces_per_page
+    if @wear[page] != saved_whole
+        and changes.get(index + max_wear) is some(later)
+        and later.piece / pieces_per_page == page {
+      @save_page(page)
+    }
 
     @writable_piece(Int(change.piece) * piece_size).copy_from(change.contents)
   }

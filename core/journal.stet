@@ -4,7 +4,7 @@
 // The journal is empty until a checksum or a patch is asked for, so a game that never asks pays
 // nothing. From then on it has every frame that can be restored.
 import ./checksums { formula }
-import ./pages { Change, Delta, Excerpt, Pages, leads_to, piece_size, pieces_per_page }
+import ./pages { Delta, Excerpt, Pages, add_change, leads_to, piece_size, pieces_per_page }
 
 pub type Journal { checksums: Deque<u64> = Deque(), pub readonly deltas: Deque<Delta> = Deque() }
 
@@ -59,7 +59,7 @@ fn difference(pages: Pages, before: Excerpt, rewound: Excerpt) -> (Delta, u64) {
       (from, to) = (earlier.chunk(index, piece_size), later.chunk(index, piece_size))
       if from == to { continue }
       piece = page * pieces_per_page + index
-      delta.push(Change(u32(piece), to))
+      add_change(edit delta, u32(piece), to)
       sum = sum +% checksums.change(piece, from, to)
     }
   }

@@ -5,7 +5,9 @@ part proofs/patches
 import ./allocator
 import ./checksums
 import ./journal { Journal }
-import ./pages { Change, Pages, are_inside, leads_to, piece_size, pieces_per_page, written }
+import ./pages {
+  Change, Pages, add_change, are_inside, leads_to, piece_size, pieces_per_page, written,
+}
 
 const signature: u32 = 0x3150_4252  // "RBP1"
 const heap_size_at = 4
@@ -64,7 +66,7 @@ fn changes_between(pages: Pages, journal: Journal, from: Int, to: Int) -> List<C
       invariant if pages.is_valid() { covers(changes, start, end, numbers[..done], page, index) }
 
       if before.chunk(index, piece_size) == after.chunk(index, piece_size) { continue }
-      changes.push(Change(u32(page * pieces_per_page + index), after.chunk(index, piece_size)))
+      add_change(edit changes, u32(page * pieces_per_page + index), after.chunk(index, piece_size))
     }
   }
 
@@ -101,7 +103,7 @@ pub fn apply(edit pages: Pages, bytes: [u8]) fails PatchError {
   patch = decode(bytes)
   proof listing_is_exact(bytes, patch.changes)
   patch.check_ends(pages.bytes)
-  if not pages.write_if(patch.changes, allocator.would_open) { fail :damaged }
+  if not pages.write_if(patch.changes, heap => patch.may_leave(heap)) { fail :damaged }
 }
 
 // Finds all the damage that shows without a heap.
@@ -121,18 +123,22 @@ fn decode(bytes: [u8]) -> Patch fails PatchError {
 
   heap_size = bytes.load_le32(heap_size_at)
   var changes = List<Change>()
+  changes.reserve_exact(count)
   for index in 0..count {
     at = changes_at + index * change_size
-    change = Change(bytes.load_le32(at), bytes[at + 4..at + change_size])
-    if change.piece >= heap_size / piece_size { fail :damaged }
-    if changes.last() is some(last) and change.piece <= last.piece { fail :damaged }
-    changes.push(change)
+    piece = bytes.load_le32(at)
+    if piece >= heap_size / piece_size { fail :damaged }
+    if changes.last() is some(last) and piece <= last.piece { fail :damaged }
+    add_change(edit changes, piece, bytes[at + 4..at + change_size])
   }
 
   Patch { heap_size, start: bytes.load_le64(start_at), end: bytes.load_le64(end_at), changes }
 }
 
-// Checks that the patch starts from this heap, and that it leads where it says.
+// With this many changes, it's quicker to sum the whole heap that they leave than to follow each.
+fn Patch.is_large(self) -> Bool { @changes.size > @heap_size / piece_size / 8 }
+
+// Checks that the patch starts from this heap, and that a small one leads where it says.
 fn Patch.check_ends(self, heap: [u8]) fails PatchError {
   proved require are_inside(@changes, @heap_size)
   claim never panics
@@ -140,6 +146,7 @@ fn Patch.check_ends(self, heap: [u8]) fails PatchError {
   claim if succeeds { heap.size == @heap_size }
 
   if heap.size != @heap_size or checksums.of_bytes(heap) != @start { fail :does_not_fit }
+  if @is_large() { return }
 
   var sum = @start
   for change in @changes {
@@ -148,4 +155,13 @@ fn Patch.check_ends(self, heap: [u8]) fails PatchError {
   }
 
   if sum != @end { fail :damaged }
+}
+
+// Whether the heap that the patch leaves can be opened, and is the one that a large patch says.
+fn Patch.may_leave(self, heap: [u8]) -> Bool {
+  claim never panics
+  claim terminates
+  claim if result { allocator.is_sound(heap) }
+
+  allocator.would_open(heap) and (not @is_large() or checksums.of_bytes(heap) == @end)
 }

@@ -198,3 +198,27 @@ test "a patch that's sealed again is still damaged if it breaks the format or mi
 
   expect_damaged(edit spectator, plain.sealed(body))
 }
+
+test "a patch of any size is damaged if it misses its end or would break the bookkeeping" {
+  var arena = Arena(64 << 10, 9)
+  block = arena.allocate(60 << 10)
+  var spectator = Arena.from_bytes(arena.copy_of(arena.snapshot()), 9)
+  _ = spectator.snapshot()
+
+  // A patch to more than an eighth of the heap is checked in another way.
+  pieces = each(1, 512, 513, 3000)
+  arena.edit_bytes(block, 8, 16 * pieces).fill(1)
+  patch = arena.patch(0, arena.snapshot())
+  expect patch.size == 36 + 20 * pieces
+
+  var body = copy patch[..patch.size - 8], broken = arena.copy_of(1)
+  body[each(16, body.size - 1)] ^= 1
+  expect_damaged(edit spectator, plain.sealed(body))
+  broken.store_le32(block.position - 8, 8)
+  expect_damaged(edit spectator, plain.patch(spectator.bytes(), broken))
+
+  spectator.apply_patch(patch)
+  expect spectator.bytes() == arena.bytes() and spectator.saved_pages() == arena.saved_pages()
+  spectator.roll_back(0)
+  expect spectator.bytes() == arena.copy_of(0)
+}
