@@ -49,16 +49,6 @@ fn Segment.rest<size>(self, number: Int) -> Segment<size> {
   }
 }
 
-// Puts the copies in from..to back in the heap, newest first.
-inline fn Segment.restore<size>(self, from: Int, to: Int, edit heap: [u8]) {
-  require @first <= from <= to <= @end()
-
-  for slot in reverse from - @first..to - @first {
-    piece = @origins[slot]
-    if piece != unneeded { heap.chunk(piece, size).copy_from(@contents[slot]) }
-  }
-}
-
 pub type Copies<size> {
   // Each segment starts where the one before ends, and new copies go in the open one.
   ended: Deque<Segment<size>> = Deque(),
@@ -68,6 +58,14 @@ pub type Copies<size> {
   // Copies are numbered as they're added, and those in first..end() are held.
   pub readonly first: Int = 0,
 }
+  claim are_in_order(@ended.items(), @open.first)
+  claim 0 <= @first <= @open.first + @open.count
+  // The first copy is in the oldest segment, or just after it.
+  claim if @ended.first() is some(oldest) {
+    oldest.first <= @first <= oldest.first + oldest.count
+  } else {
+    @open.first <= @first
+  }
 
 pub fn Copies.new<size>() -> Copies<size> { Copies {} }
 
@@ -86,10 +84,17 @@ inline fn Copies.segment_of<size>(self, number: Int) -> edit Segment<size> {
 }
 
 fn Copies.find<size>(self, number: Int) -> Int {
+  require @first <= number < @open.first
+  claim result == index_in(@ended.items(), number) and 0 <= result < @ended.size
+  claim @ended[result].first <= number < @ended[result].first + @ended[result].count
+
   // Most searches are for a recent copy.
   var high = @ended.size - 1
   var low = if @ended[high].first <= number { high } else { 0 }
   while low < high {
+    invariant 0 <= low <= high < @ended.size
+    invariant @ended[low].first <= number < @ended[high].first + @ended[high].count
+
     middle = (low + high + 1) / 2
     if @ended[middle].first <= number { low = middle } else { high = middle - 1 }
   }
@@ -97,8 +102,10 @@ fn Copies.find<size>(self, number: Int) -> Int {
   low
 }
 
-inline fn Copies.origin_of<size>(self, number: Int) -> edit u32 {
-  edit segment = @segment_of(number)
+inline fn Copies.origin_of<size>(self, number: Int) -> u32 {
+  claim result == @origin(number)
+
+  segment = @segment_of(number)
   segment.origins[number - segment.first]
 }
 
@@ -161,10 +168,14 @@ simd fn Copies.make_room<size>(edit self) {
 pub inline fn Copies.end_frame<size>(edit self, heap_size: Size) {
   claim @is_end_of(old self, old @first)
 
+  spec before = self
   if @open.count * size > min(segment_size, heap_size / 8) { @end_segment() }
+  proof same_copies_agree(self, before, @first, before.next())
 }
 
 fn Copies.end_segment<size>(edit self) {
+  claim @next() == (old self).next() and @keeps(old self)
+
   end = @end()
   if @open.origins.size - @open.count > @open.count / 4 {
     // This room was taken by a busier frame, and mustn't be held for as long as these ones are.
@@ -184,18 +195,27 @@ pub inline fn Copies.drop_before<size>(edit self, number: Int) {
   require @first <= number <= @end()
   claim @is_end_of(old self, number)
 
+  spec before = self
   @first = number
   while @ended.first() is some(oldest) and oldest.end() <= number {
+    invariant @first == number
+      and @next() == before.next()
+      and @same_copies(before, number, before.next())
+
     keep_spare(edit @spares, @ended.remove(0))
   }
+
+  proof same_copies_agree(self, before, number, before.next())
 }
 
 // Gives back the spare room. Between frames, that moves only the few copies in the open segment.
 pub fn Copies.shrink<size>(edit self) {
   claim @is_end_of(old self, old @first)
 
+  spec before = self
   @spares.clear()
   @open = @open.rest(max(@first, @open.first))
+  proof same_copies_agree(self, before, @first, before.next())
 }
 
 // Of the copies from `number` on, keeps just the earliest of each piece, so that a piece which
@@ -210,14 +230,20 @@ pub fn Copies.cancel_repeats<size>(edit self, number: Int, edit seen: [u8]) {
   spec before = self
   end = @end()
   for each_copy in number..end {
+    invariant @first == before.first and @next() == end
+    invariant every n in @first..end { @saved(n) == before.saved(n) }
+    invariant every n in @first..end { number <= n < each_copy or @origin(n) == before.origin(n) }
+    invariant every piece in 0..seen.size {
+      seen[piece] == 0 or @has(number, each_copy, piece) and before.has(number, each_copy, piece)
+    }
+
     // A copy is canceled only if there's an earlier one of the same piece.
     invariant every n in number..each_copy {
       @origin(n) == before.origin(n)
         or @origin(n) == unneeded and before.has(number, n, before.origin(n))
     }
 
-    edit piece = @origin_of(each_copy)
-    if replace(edit seen[piece], 1) != 0 { piece = unneeded }
+    if replace(edit seen[@origin_of(each_copy)], 1) != 0 { @cancel(each_copy) }
   }
 
   for each_copy in number..end {
@@ -231,6 +257,18 @@ pub fn Copies.cancel_repeats<size>(edit self, number: Int, edit seen: [u8]) {
   proof only_repeats_canceled(self, before, number)
 }
 
+inline fn Copies.cancel<size>(edit self, number: Int) {
+  require @first <= number < @end()
+  claim @first == old @first and @next() == (old self).next()
+  claim every n in @first..@next() { @saved(n) == (old self).saved(n) }
+  claim every n in @first..@next() {
+    @origin(n) == if n == number { unneeded } else { (old self).origin(n) }
+  }
+
+  edit segment = @segment_of(number)
+  segment.origins[number - segment.first] = unneeded
+}
+
 // Takes off the copies from `number` on, and puts each back in the heap, newest first.
 pub inline fn Copies.restore_from<size>(edit self, number: Int, edit heap: [u8]) {
   require @first <= number <= @end()
@@ -241,24 +279,43 @@ pub inline fn Copies.restore_from<size>(edit self, number: Int, edit heap: [u8])
 
   claim @is_start_of(old self, number)
 
+  spec before = self
   @restore_run(number, @end(), edit heap)
   while number < @open.first {
+    invariant @first == before.first and number <= @next() and @same_copies(before, @first, number)
+
     keep_spare(edit @spares, replace(edit @open, @ended.remove(@ended.size - 1)))
   }
 
   @open.count = number - @open.first
+  proof same_copies_agree(self, before, @first, number)
 }
 
 // Puts the copies in from..to back in the heap, newest first, and keeps them.
 pub inline fn Copies.restore_run<size>(self, from: Int, to: Int, edit heap: [u8]) {
+  require @first <= from <= to <= @end()
   proved require heap.size <= max_heap_size
   claim every at in 0..heap.size { heap[at] == (@earliest(from, to, at) else (old heap)[at]) }
 
+  spec before = heap
   var end = to
   while from < end {
+    invariant from <= end <= to and heap.size == before.size
+    invariant every at in 0..heap.size { heap[at] == (@earliest(end, to, at) else before[at]) }
+
     segment = @segment_of(end - 1)
     start = max(from, segment.first)
-    segment.restore(start, end, edit heap)
+    for number in reverse start..end {
+      invariant heap.size == before.size
+      invariant every at in 0..heap.size { heap[at] == (@earliest(number, to, at) else before[at]) }
+
+      piece = segment.origins[number - segment.first]
+      prove piece == @origin(number) and segment.contents[number - segment.first] == @saved(number)
+      if piece != unneeded {
+        heap.chunk(piece, size).copy_from(segment.contents[number - segment.first])
+      }
+    }
+
     end = start
   }
 }

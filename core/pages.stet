@@ -509,7 +509,7 @@ inline fn DirtyList.set_wear(edit self, edit wear: [u8], page: Size, before: u8,
 // Cleans the pages in the list, and returns how many there were.
 fn DirtyList.clean(edit self, edit wear: [u8]) -> Size {
   claim if (old self).has_all(old wear) {
-    every level in wear { level == 0 }
+    @has_all(wear) and every level in wear { level == 0 }
   }
 
   for page in @pages[..@count] { wear[page] = 0 }

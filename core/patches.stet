@@ -6,7 +6,8 @@ import ./allocator
 import ./checksums
 import ./journal { Journal }
 import ./pages {
-  Change, Pages, add_change, are_inside, leads_to, piece_size, pieces_per_page, written,
+  Change, Pages, add_change, are_deltas_of, are_inside, excerpted, leads_to, piece_size,
+  pieces_per_page, written,
 }
 
 const signature: u32 = 0x3150_4252  // "RBP1"
@@ -51,22 +52,39 @@ pub fn between(pages: Pages, edit journal: Journal, from: Int, to: Int) -> List<
 fn changes_between(pages: Pages, journal: Journal, from: Int, to: Int) -> List<Change> {
   spec start = pages.bytes_in(from)
   spec end = pages.bytes_in(to)
+  spec is_right = pages.is_valid() and are_deltas_of(journal.deltas.items(), pages.frames)
 
-  claim if pages.is_valid() { leads_to(result, start, end) }
+  require pages.oldest_frame <= from < pages.next_frame, pages.oldest_frame <= to < pages.next_frame
+  claim if is_right { leads_to(result, start, end) }
 
   if to == from + 1 { return journal.deltas[from - pages.oldest_frame] }
   comparison = pages.compare(from, to, journal.deltas)
   numbers = comparison.from.keys().sorted()
   var changes = List<Change>()
   for done, page in numbers {
-    invariant if pages.is_valid() { covers(changes, start, end, numbers[..done], 0, 0) }
+    invariant if is_right { covers(changes, start, end, numbers[..done], 0, 0) }
 
     (before, after) = (comparison.from[page][..], comparison.to[page][..])
     for index in 0..pieces_per_page {
-      invariant if pages.is_valid() { covers(changes, start, end, numbers[..done], page, index) }
+      invariant if is_right { covers(changes, start, end, numbers[..done], page, index) }
 
       if before.chunk(index, piece_size) == after.chunk(index, piece_size) { continue }
-      add_change(edit changes, u32(page * pieces_per_page + index), after.chunk(index, piece_size))
+      piece = page * pieces_per_page + index
+      prove if is_right {
+        every offset in 0..piece_size {
+          excerpted(comparison.from, piece * piece_size + offset)
+              == before.chunk(index, piece_size)[offset]
+            and excerpted(comparison.to, piece * piece_size + offset)
+              == after.chunk(index, piece_size)[offset]
+        }
+      }
+
+      prove if is_right { comparison.written.has(piece) }
+      prove if is_right {
+        after.chunk(index, piece_size) == end.chunk(piece, piece_size)
+      }
+
+      add_change(edit changes, u32(piece), after.chunk(index, piece_size))
     }
   }
 

@@ -4,7 +4,7 @@ part of checksums
 // The checksum of a whole number of pieces.
 pub spec fn formula(bytes: [u8]) -> u64 { wrapped(bytes.size + total(bytes, bytes.size / 16)) }
 
-spec fn wrapped(n: Int) -> u64 { u64(n.floor_mod(1 << 64)) }
+pub spec fn wrapped(n: Int) -> u64 { u64(n.floor_mod(1 << 64)) }
 
 spec fn term_of(piece: Int, low: u64, high: u64) -> u64 {
   opaque
@@ -28,19 +28,19 @@ spec fn lane_total(sums: [u64; lanes]) -> Int {
 }
 
 // How much the first `count` terms change by, counting only the pieces in `done`.
-spec fn drift(start: [u8], end: [u8], done: SpecSet<Int>, count: Int) -> Int {
+pub spec fn drift(start: [u8], end: [u8], done: SpecSet<Int>, count: Int) -> Int {
   if count <= 0 { return 0 }
   drift(start, end, done, count - 1)
     + if done.has(count - 1) { Int(term_at(end, count - 1)) - term_at(start, count - 1) } else { 0 }
 }
 
-proof fn nothing_changed(start: [u8], end: [u8], count: Int) {
+pub proof fn nothing_changed(start: [u8], end: [u8], count: Int) {
   claim drift(start, end, SpecSet<Int>(), count) == 0
 
   if count > 0 { nothing_changed(start, end, count - 1) }
 }
 
-proof fn one_more_changed(start: [u8], end: [u8], done: SpecSet<Int>, piece: Int, count: Int) {
+pub proof fn one_more_changed(start: [u8], end: [u8], done: SpecSet<Int>, piece: Int, count: Int) {
   require not done.has(piece)
   claim drift(start, end, done.with_key(piece), count)
     == drift(start, end, done, count)
@@ -49,7 +49,7 @@ proof fn one_more_changed(start: [u8], end: [u8], done: SpecSet<Int>, piece: Int
   if count > 0 { one_more_changed(start, end, done, piece, count - 1) }
 }
 
-proof fn all_changed(start: [u8], end: [u8], done: SpecSet<Int>, count: Int) {
+pub proof fn all_changed(start: [u8], end: [u8], done: SpecSet<Int>, count: Int) {
   require start.size == end.size
   require every at in 0..start.size { done.has(at / 16) or start[at] == end[at] }
   claim total(start, count) + drift(start, end, done, count) == total(end, count)

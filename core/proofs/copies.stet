@@ -4,9 +4,28 @@ part of copies
 // The same as `end()`, in a proof's exact arithmetic.
 pub spec fn Copies.next<size>(self) -> Int { @open.first + @open.count }
 
+// Each segment starts where the one before ends, and the last ends at `end`.
+spec fn are_in_order<size>(segments: [Segment<size>], end: Int) -> Bool {
+  (every index in 0..segments.size {
+    segments[index].first + segments[index].count
+      == if index + 1 < segments.size { segments[index + 1].first } else { end }
+  })
+    and (every index in 0..segments.size { segments[index].first + segments[index].count <= end })
+    and every later in 0..segments.size {
+      every index in 0..later {
+        segments[index].first + segments[index].count <= segments[later].first
+      }
+    }
+}
+
+// The first of the segments that ends after a copy, or their number if none does.
+spec fn index_in<size>(segments: [Segment<size>], number: Int) -> Int {
+  segments.find_where(segment => number < segment.first + segment.count) else segments.size
+}
+
 spec fn Copies.holder<size>(self, number: Int) -> Segment<size> {
   if number >= @open.first { return @open }
-  @ended.items().first_where(segment => number < segment.first + segment.count) else @open
+  @ended.items().get(index_in(@ended.items(), number)) else @open
 }
 
 spec fn Copies.origin<size>(self, number: Int) -> Int {
@@ -99,6 +118,15 @@ pub proof fn runs_join<size>(copies: Copies<size>, from: Int, middle: Int, to: I
     == (copies.earliest(from, middle, at) else copies.earliest(middle, to, at))
 
   if from < middle { runs_join(copies, from + 1, middle, to, at) }
+}
+
+// A copy covers all the bytes of its piece, so a run covers both of these or neither.
+pub proof fn covers_both<size>(copies: Copies<size>, from: Int, to: Int, at: Int, other: Int) {
+  require 0 <= at < max_heap_size, 0 <= other < max_heap_size, at / size == other / size
+  decreases to - from
+  claim (copies.earliest(from, to, at) is none) == (copies.earliest(from, to, other) is none)
+
+  if from < to { covers_both(copies, from + 1, to, at, other) }
 }
 
 proof fn same_copies_agree<size>(a: Copies<size>, b: Copies<size>, low: Int, high: Int) {

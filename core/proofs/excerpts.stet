@@ -6,29 +6,97 @@ pub spec fn Pages.bytes_in(self, frame: Int) -> [u8] {
   @frames.get(frame - @oldest_frame) else @bytes
 }
 
+pub spec fn differs(start: [u8], end: [u8], piece: Int) -> Bool {
+  any offset in 0..piece_size {
+    start.get(piece * piece_size + offset) != end.get(piece * piece_size + offset)
+  }
+}
+
+// It leads from `start` to `end`, and has only pieces in which they differ.
+pub spec fn is_delta(delta: [Change], start: [u8], end: [u8]) -> Bool {
+  leads_to(delta, start, end) and every at in 0..start.size {
+    written(delta, at) is none or differs(start, end, at / piece_size)
+  }
+}
+
+pub spec fn are_deltas_of(deltas: [Delta], frames: [List<u8>]) -> Bool {
+  deltas.size + 1 == frames.size
+    and every index in 0..deltas.size { is_delta(deltas[index], frames[index], frames[index + 1]) }
+}
+
+// A written piece is right on both sides, and any other is the same on both sides and in both
+// frames.
 pub spec fn Comparison.is_of(self, from: [u8], to: [u8]) -> Bool {
   from.size == to.size
     and same_pages(@from, @to)
-    and is_excerpt(@from, from)
-    and is_excerpt(@to, to)
-    and every at in 0..from.size { @from.has(at / page_size) or from[at] == to[at] }
+    and is_inside(@from, from.size)
+    and every at in 0..from.size {
+      if @written.has(at / piece_size) {
+        excerpted(@from, at) == from[at] and excerpted(@to, at) == to[at]
+      } else {
+        excerpted(@from, at) == excerpted(@to, at) and from[at] == to[at]
+      }
+    }
 }
 
 // What an excerpt has for the heap's byte `at`, if it has that page.
-spec fn excerpted(excerpt: Excerpt, at: Int) -> u8? {
+pub spec fn excerpted(excerpt: Excerpt, at: Int) -> u8? {
   if at >= 0 and excerpt.get(at / page_size) is some(page) { page[at % page_size] } else { none }
 }
 
-spec fn is_excerpt(excerpt: Excerpt, bytes: [u8]) -> Bool {
-  (every page: Int { not excerpt.has(page) or 0 <= page < bytes.size / page_size })
-    and every at in 0..bytes.size { (excerpted(excerpt, at) else bytes[at]) == bytes[at] }
+pub spec fn Pages.seen_in(self, excerpt: Excerpt, at: Int) -> u8 {
+  excerpted(excerpt, at) else @bytes.get(at) else 0
 }
 
-// The excerpt's pages are those of the frame that has this mark.
-spec fn Pages.shows(self, excerpt: Excerpt, index: Int) -> Bool {
+pub spec fn is_inside(excerpt: Excerpt, size: Int) -> Bool {
+  every page: Int { not excerpt.has(page) or 0 <= page < size / page_size }
+}
+
+// The present, with the excerpt's pages in place of its own, is the frame that has this mark.
+pub spec fn Pages.shows(self, excerpt: Excerpt, index: Int) -> Bool {
+  every at in 0..@bytes.size { @seen_in(excerpt, at) == @byte_in(index, at) }
+}
+
+// One of the frames whose marks are in from..to saved this byte.
+spec fn Pages.was_saved(self, from: Int, to: Int, at: Int) -> Bool {
+  any index in from..to { @ring().saved(index, at) is not none }
+}
+
+// The excerpt has each byte that was saved between two marks, as it was at the first. The two
+// frames agree on any other, and the excerpt has that from `rewound` or the present, if at all.
+pub spec fn Pages.has_undone(self, rewound: Excerpt, excerpt: Excerpt, from: Int, to: Int) -> Bool {
   every at in 0..@bytes.size {
-    excerpted(excerpt, at) is none or excerpted(excerpt, at) == @byte_in(index, at)
+    if @was_saved(from, to, at) {
+      excerpted(excerpt, at) == @byte_in(from, at)
+    } else {
+      @byte_in(from, at) == @byte_in(to, at)
+        and (excerpted(excerpt, at) is none or excerpted(excerpt, at) == @seen_in(rewound, at))
+    }
   }
+}
+
+// The bytes that were saved between two marks have been brought forward to the mark `index`.
+spec fn Pages.has_redone(
+  self,
+  before: Excerpt,
+  after: Excerpt,
+  from: Int,
+  to: Int,
+  index: Int,
+) -> Bool {
+  every at in 0..@bytes.size {
+    excerpted(after, at)
+      == if @was_saved(from, to, at) { some(@byte_in(index, at)) } else { excerpted(before, at) }
+  }
+}
+
+// It has the pages that it had before, and any others are from `rewound` or the present.
+spec fn Pages.has_added(self, rewound: Excerpt, before: Excerpt, after: Excerpt) -> Bool {
+  (is_inside(after, @bytes.size) or not is_inside(before, @bytes.size))
+    and every at in 0..@bytes.size {
+      excerpted(after, at) == excerpted(before, at)
+        or excerpted(before, at) is none and excerpted(after, at) == @seen_in(rewound, at)
+    }
 }
 
 spec fn same_pages(a: Excerpt, b: Excerpt) -> Bool {
@@ -54,45 +122,67 @@ spec fn restores<size>(
   }
 }
 
-proof fn unwritten_pages_agree(pages: Pages, written: Excerpt, from: Int, to: Int) {
-  spec ring = pages.ring()
-
-  require pages.is_valid(), 0 <= from <= to <= pages.marks.size
-  require has_pages_of(written, pages.whole_pages, ring.first_page(from), ring.first_page(to))
-  require has_pages_of(written, pages.pieces, ring.first_piece(from), ring.first_piece(to))
-
-  claim every at in 0..pages.bytes.size {
-    written.has(at / page_size) or pages.byte_in(from, at) == pages.byte_in(to, at)
-  } by {
-    unsaved_byte_agrees(pages, from, to, at)
+spec fn redoes(delta: [Change], before: Excerpt, after: Excerpt) -> Bool {
+  every at in 0..max_heap_size {
+    excerpted(before, at) is none
+      or excerpted(after, at) == (written(delta, at) else excerpted(before, at))
   }
 }
 
-proof fn unsaved_byte_agrees(pages: Pages, from: Int, to: Int, at: Int) {
+// A frame saves all of a piece or none of it.
+proof fn saved_by_piece(pages: Pages, index: Int, at: Int, other: Int) {
   spec ring = pages.ring()
 
-  require pages.is_valid(), 0 <= from <= to <= pages.marks.size, 0 <= at < pages.bytes.size
-  decreases to - from
+  require 0 <= at < max_heap_size, 0 <= other < max_heap_size, at / piece_size == other / piece_size
 
-  claim pages.byte_in(from, at) == pages.byte_in(to, at)
-    or pages.whole_pages.earliest(ring.first_page(from), ring.first_page(to), at) is not none
-    or pages.pieces.earliest(ring.first_piece(from), ring.first_piece(to), at) is not none
+  claim (ring.saved(index, at) is none) == (ring.saved(index, other) is none)
 
-  if from < to {
-    unsaved_byte_agrees(pages, from + 1, to, at)
-    copies.runs_join(
-      pages.whole_pages,
-      ring.first_page(from),
-      ring.first_page(from + 1),
-      ring.first_page(to),
-      at,
-    )
-    copies.runs_join(
-      pages.pieces,
-      ring.first_piece(from),
-      ring.first_piece(from + 1),
-      ring.first_piece(to),
-      at,
-    )
+  copies.covers_both(pages.pieces, ring.first_piece(index), ring.first_piece(index + 1), at, other)
+  copies.covers_both(
+    pages.whole_pages,
+    ring.first_page(index),
+    ring.first_page(index + 1),
+    at,
+    other,
+  )
+}
+
+proof fn delta_was_saved(pages: Pages, delta: [Change], index: Int) {
+  require pages.is_valid(), 0 <= index, index + 1 < pages.frames.size
+  require is_delta(delta, pages.frames[index], pages.frames[index + 1])
+  claim every at in 0..pages.bytes.size {
+    written(delta, at) is none or pages.ring().saved(index, at) is not none
+  } by {
+    undoing(pages, index)
+    prove every offset in 0..piece_size {
+      (pages.ring().saved(index, at) is none)
+        == (pages.ring().saved(index, at / piece_size * piece_size + offset) is none)
+    } by {
+      saved_by_piece(pages, index, at, at / piece_size * piece_size + offset)
+    }
+  }
+}
+
+// The pieces that were saved between two marks, of the first `count`.
+spec fn Pages.pieces_saved(self, from: Int, to: Int, count: Int) -> SpecSet<Int> {
+  claim every piece: Int {
+    result.has(piece) == (0 <= piece < count and @was_saved(from, to, piece * piece_size))
+  }
+
+  if count <= 0 { return SpecSet<Int>() }
+  others = @pieces_saved(from, to, count - 1)
+  if @was_saved(from, to, (count - 1) * piece_size) { others.with_key(count - 1) } else { others }
+}
+
+proof fn pieces_are_whole(pages: Pages, from: Int, to: Int) {
+  claim every at in 0..pages.bytes.size {
+    pages.was_saved(from, to, at) == pages.was_saved(from, to, at / piece_size * piece_size)
+  } by {
+    prove every index in from..to {
+      (pages.ring().saved(index, at) is none)
+        == (pages.ring().saved(index, at / piece_size * piece_size) is none)
+    } by {
+      saved_by_piece(pages, index, at, at / piece_size * piece_size)
+    }
   }
 }

@@ -270,7 +270,7 @@ proof fn frames_dropped(ring: Ring, wear: [u8], after: Ring, clean: [u8], target
 }
 
 // A byte of the frame that has this mark, or of the present, which comes after the newest.
-spec fn Pages.byte_in(self, index: Int, at: Int) -> u8 {
+pub spec fn Pages.byte_in(self, index: Int, at: Int) -> u8 {
   if index < @marks.size { @ring().byte(index, at) } else { @bytes.get(at) else 0 }
 }
 
