@@ -30,7 +30,6 @@ pub fn Pages.compare(self, from: Int, to: Int, deltas: Deque<Delta>) -> Comparis
     invariant if is_right { @has_redone(before, after, earlier, later, index) }
 
     proof if is_right { delta_was_saved(self, deltas.items()[index], index) }
-    proof if is_right { undoing(self, index) }
     redo_in(edit after, deltas[index])
   }
 

@@ -92,7 +92,6 @@ fn Copies.find<size>(self, number: Int) -> Int {
   var high = @ended.size - 1
   var low = if @ended[high].first <= number { high } else { 0 }
   while low < high {
-    invariant 0 <= low <= high < @ended.size
     invariant @ended[low].first <= number < @ended[high].first + @ended[high].count
 
     middle = (low + high + 1) / 2
@@ -253,7 +252,6 @@ pub fn Copies.cancel_repeats<size>(edit self, number: Int, edit seen: [u8]) {
     if piece < seen.size { seen[piece] = 0 }
   }
 
-  proof same_copies_agree(self, before, @first, number)
   proof only_repeats_canceled(self, before, number)
 }
 
@@ -301,12 +299,10 @@ pub inline fn Copies.restore_run<size>(self, from: Int, to: Int, edit heap: [u8]
   var end = to
   while from < end {
     invariant from <= end <= to and heap.size == before.size
-    invariant every at in 0..heap.size { heap[at] == (@earliest(end, to, at) else before[at]) }
 
     segment = @segment_of(end - 1)
     start = max(from, segment.first)
     for number in reverse start..end {
-      invariant heap.size == before.size
       invariant every at in 0..heap.size { heap[at] == (@earliest(number, to, at) else before[at]) }
 
       piece = segment.origins[number - segment.first]

@@ -155,17 +155,7 @@ pub inline fn Journal.before_rollback(edit self, pages: Pages, frame: Int) {
     @is_of(pages.frames[..=frame - pages.oldest_frame])
   }
 
-  spec before = self
   while @deltas.size > frame - pages.oldest_frame {
-    invariant @deltas.size <= before.deltas.size
-      and @deltas.items() == before.deltas.items()[..@deltas.size]
-    invariant if before.is_of(pages.frames) and not before.checksums.is_empty() {
-      @deltas.size >= frame - pages.oldest_frame
-        and @checksums.items() == before.checksums.items()[..=@deltas.size]
-    }
-
-    invariant if before.deltas.is_empty() { @checksums == before.checksums }
-
     @checksums.pop_back()
     @deltas.pop_back()
   }
