@@ -162,8 +162,8 @@ nothing.
 After that, a checksum is just looked up, and a patch costs only what was written between its frames,
 however old they are. A minute's 3,600 checksums and patches take about 20 ms, in any order. These
 calls briefly take up to a few times the size of the pages written: to rewrite all of a 2 GiB heap,
-patch it and apply that peaked at 11 GB. `copy_of` does cost more for an older frame, since it undoes
-every later one in its copy.
+patch it and have a spectator apply that peaked at 17 GB in all. `copy_of` does cost more for an older
+frame, since it undoes every later one in its copy.
 
 `apply_patch` reads the whole heap each time. On 8 MiB or more it takes up to twice as long as
 `from_bytes`, plus up to 2 ms for each MB of the patch, and usually about 1. So the 9 MB patch that
@@ -178,10 +178,10 @@ pages, which takes about 18 ms for a full 8 MiB.
 
 ## Memory
 
-The snapshots hold what their frames wrote, and up to a quarter more as spare room. Room that any
-burst of writes took is given back within 300 snapshots, once no frame that can be restored needs it.
-That takes about 1 ms for 60 MiB, however long the history is. It goes back to Stet's runtime, which
-may keep it for reuse, so the process doesn't always shrink.
+The snapshots hold what their frames wrote, and up to a quarter more. Once no frame that can be
+restored needs the room that a burst of writes took, it's kept briefly for the next burst, and given
+back within 300 snapshots. That takes about 1 ms for 60 MiB, however long the history is. It goes back
+to Stet's runtime, which may keep it for reuse, so the process doesn't always shrink.
 
 A knockout is the largest burst. Take a 256 MiB heap with 224 MiB filled and a history of 9. Empty
 it, take a snapshot, and fill it again. Both the old round and the empty heap can then be restored,
@@ -204,7 +204,7 @@ Nothing is proved about how much time or memory a call takes.
 
 - **A rollback restores every byte** of its frame, free space included. It's accepted for exactly
   the frames in `oldest_frame()..next_frame()`. A snapshot forgets a frame only when the history is
-  full.
+  full, and giving memory back never does.
 - **Live blocks never overlap** each other or the bookkeeping. `allocate` gives a new block of zeros,
   of the size that was asked for. Neither it nor `free` changes another block or the root.
 - **Freed space is never lost.** An allocation is refused only if no run of unused bytes is long
