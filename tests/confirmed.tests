@@ -1,6 +1,7 @@
 // Copies, checksums and patches of past frames, in a fight between Ana and Bo.
 import rollback { Arena, checksum }
 import ./fight { health, opponent, the_fight }
+import ./forged { Forgery }
 import ./plain
 
 fn health_of_opponent(arena: Arena) -> i32 {
@@ -182,21 +183,23 @@ test "a patch that's sealed again is still damaged if it breaks the format or mi
   var (fight, ana, _) = the_fight()
   fight.set_i32(ana, health, 1)
   patch = fight.patch(0, fight.snapshot())
-  (first, second) = (28, 48)
   expect patch.size == 76
 
-  var spectator = Arena.from_bytes(fight.copy_of(0), 9), body = copy patch[..68]
+  var spectator = Arena.from_bytes(fight.copy_of(0), 9), forgery = Forgery(patch)
   match each(0..7) {
-    0 => body[3] = '2'
-    1 => body[16] ^= 1
-    2 => body.store_le32(24, each(0, 1, 3, u32.max_value()))
-    3 => body.store_le32(second, each(4096, 1 << 28, u32.max_value()))
-    4 => body = concat([patch[..first], patch[second..68], patch[first..second]])
-    5 => body = concat([patch[..24], u32(3).le_bytes(), patch[first..68], patch[second..68]])
-    else => body[second + 19] ^= 1
+    0 => forgery.signature = copy "RBP2".bytes
+    1 => forgery.end ^= 1
+    2 => forgery.count = each(0, 1, 3, u32.max_value())
+    3 => forgery.pieces[1].number = each(4096, 1 << 28, u32.max_value())
+    4 => forgery.pieces.reverse()
+    5 => {
+      forgery.pieces.push(forgery.pieces[1])
+      forgery.count += 1
+    }
+    else => forgery.pieces[1].contents[15] ^= 1
   }
 
-  expect_damaged(edit spectator, plain.sealed(body))
+  expect_damaged(edit spectator, forgery.sealed())
 }
 
 test "a patch of any size is damaged if it misses its end or would break the bookkeeping" {
@@ -211,9 +214,9 @@ test "a patch of any size is damaged if it misses its end or would break the boo
   patch = arena.patch(0, arena.snapshot())
   expect patch.size == 36 + 20 * pieces
 
-  var body = copy patch[..patch.size - 8], broken = arena.copy_of(1)
-  body[each(16, body.size - 1)] ^= 1
-  expect_damaged(edit spectator, plain.sealed(body))
+  var forgery = Forgery(patch), broken = arena.copy_of(1)
+  if each(false, true) { forgery.end ^= 1 } else { forgery.pieces[pieces - 1].contents[15] ^= 1 }
+  expect_damaged(edit spectator, forgery.sealed())
   broken.store_le32(block.position - 8, 8)
   expect_damaged(edit spectator, plain.patch(spectator.bytes(), broken))
 
