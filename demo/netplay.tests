@@ -90,6 +90,24 @@ test "nine late buttons that were guessed right don't fail a match that has a sp
   expect viewer.watch(edit peer) and viewer.arena.bytes() == peer.arena.copy_of(29)
 }
 
+test "right guesses can be confirmed after one more frame, which only a spectator notices" {
+  var peer = Peer(:left)
+  var viewer = if each(false, true) { some(join(edit peer)) } else { none }
+  delay = each(8, 9, 10)
+  for _ in 0..delay { peer.tick(:forward) }
+  for _ in 0..delay { peer.receive(:wait) }
+  if delay == 10 {
+    expect peer.catch_up() fails :too_old
+    return
+  }
+
+  expect peer.catch_up() succeeds
+  if edit viewer is some(watching) {
+    expect watching.watch(edit peer) == (delay == 8)
+    expect watching.patches == if delay == 8 { 8 } else { 0 }
+  }
+}
+
 test "a spectator who leaves gets no more patches, and the others still do" {
   var peer = Peer(:left)
   var first = join(edit peer), second = join(edit peer)

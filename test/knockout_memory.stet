@@ -1,24 +1,16 @@
 // Checks that a full 256 MiB heap is back to its old size soon after a knockout.
-import io
 import rollback { Arena, checksum }
 import ./checks { confirm }
+import ./memory
 
 const round_size = 224 << 20
-
-// One of the sizes that Linux gives for this process, in KiB.
-fn process_size(name: Str) -> Int {
-  status = io.read_text("/proc/self/status")
-  line =
-    status.lines().first_where(each_line => each_line.starts_with(name)) else panic("it's listed")
-  (line.words().get(1) else "").to_int() else panic("a size is a number")
-}
 
 // Plays up to frame `last`, and returns the process's size at frame 0.
 fn play_two_rounds(edit arena: Arena, last: Int, uses_checksums: Bool) -> Int {
   arena.edit_bytes(arena.allocate(round_size), 0, round_size).fill(1)
   _ = arena.snapshot()
   if uses_checksums { _ = arena.checksum_of(0) }
-  at_first = process_size("VmRSS")
+  at_first = memory.held_kib()
 
   arena.clear()
   _ = arena.snapshot()
@@ -36,14 +28,11 @@ fn play_two_rounds(edit arena: Arena, last: Int, uses_checksums: Bool) -> Int {
 
 // The runtime keeps memory that a process has needed before, so this can only be run once in each.
 pub fn check_knockout(uses_checksums: Bool) {
-  if not io.exists("/proc/self/status") {
-    if Env.get("SKIP_FILE") is some(file) { io.save("{file}", "this needs Linux") }
-    return
-  }
+  if memory.skip_if_unknown() { return }
 
   var arena = Arena(256 << 20, 9)
   at_first = play_two_rounds(edit arena, 600, uses_checksums)
-  (at_last, peak) = (process_size("VmRSS"), process_size("VmHWM"))
+  (at_last, peak) = (memory.held_kib(), memory.peak_kib())
   Console.print("{at_first} KiB at first, {peak} at the peak, and {at_last} at frame 600")
   confirm(at_last <= at_first + at_first / 10, "{at_last} KiB is within a tenth of {at_first}")
 

@@ -1,5 +1,5 @@
 // Copies, checksums and patches of past frames, in a fight between Ana and Bo.
-import rollback { Arena, checksum }
+import rollback { Arena, PatchError, checksum }
 import ./fight { health, opponent, the_fight }
 import ./forged { Forgery }
 import ./plain
@@ -84,6 +84,55 @@ test "a write that's put back changes nothing, but values that change places do"
   expect fight.snapshot() == 4 and fight.checksum_of(4) != fight.checksum_of(3)
 }
 
+test "a patch between frames with the same bytes is empty, whatever was written between them" {
+  var (fight, _, bo) = the_fight()
+  fight.set_i32(bo, health, 100)
+  expect fight.snapshot() == 3 and fight.checksum_of(3) == fight.checksum_of(0)
+  empty = fight.patch(0, 0)
+  expect empty.size == 36 and fight.patch(0, 3) == empty and fight.patch(3, 0) == empty
+  expect fight.patch(2, 3).size == 56 and fight.patch(3, 1).size == 56
+}
+
+// Frame 1 rewrites most of the heap, and each of the 600 after it writes one field.
+fn long_game() -> Arena {
+  var arena = Arena(64 << 10, 700)
+  block = arena.allocate(61_440)
+  for value in [u8(1), 2] {
+    arena.edit_bytes(block, 0, 61_440).fill(value)
+    _ = arena.snapshot()
+  }
+
+  for frame in 2..=601 {
+    arena.set_i32(block, 0, i32(frame))
+    _ = arena.snapshot()
+  }
+
+  arena
+}
+
+test "an arena's first request can be for a patch back through a long history" {
+  var arena = long_game()
+  (first, last) = (arena.copy_of(0), arena.copy_of(601))
+  patch = arena.patch(601, 0)
+  expect patch.size == 76_856 and patch == plain.patch(last, first)
+  arena.roll_back(0)
+  block_at = Arena(64 << 10, 1).allocate(61_440).position
+  expect arena.bytes() == first and first[block_at..][..61_440].all(byte => byte == 1)
+}
+
+test "a spectator with a history of 1 has each frame's checksum, but no patch from the one before" {
+  var (fight, _, _) = the_fight()
+  var spectator = Arena.from_bytes(fight.copy_of(0), 1, 900)
+  for frame in 0..3 {
+    if frame > 0 { spectator.apply_patch(fight.patch(frame - 1, frame)) }
+    expect spectator.snapshot() == 900 + frame
+    expect spectator.checksum_of(900 + frame) == fight.checksum_of(frame)
+  }
+
+  expect spectator.patch(901, 902) fails :too_old
+  expect spectator.patch(902, 902).size == 36
+}
+
 test "checksums stay right after a rollback to before the first that was asked for" {
   var (fight, ana, _) = the_fight()
   fight.set_i32(ana, health, 7)
@@ -136,11 +185,13 @@ test "a patch frees and allocates, even the block that was just written, and can
   expect spectator.bytes() == fight.copy_of(0)
 }
 
-fn expect_damaged(edit arena: Arena, patch: [u8]) {
+fn expect_refused(edit arena: Arena, patch: [u8], refusal: PatchError) {
   (bytes, pages) = (copy arena.bytes(), arena.saved_pages())
-  expect arena.apply_patch(patch) fails :damaged
+  expect arena.apply_patch(patch) fails refusal
   expect arena.bytes() == bytes and arena.saved_pages() == pages
 }
+
+fn expect_damaged(edit arena: Arena, patch: [u8]) { expect_refused(edit arena, patch, :damaged) }
 
 test "a patch that's cut, lengthened or corrupted is damaged, wherever it's applied" {
   var (fight, _, _) = the_fight()
@@ -200,6 +251,34 @@ test "a patch that's sealed again is still damaged if it breaks the format or mi
   }
 
   expect_damaged(edit spectator, forgery.sealed())
+}
+
+test "a patch that lists a piece twice is damaged, even if its end counts that piece twice" {
+  var (fight, _, _) = the_fight()
+  patch = fight.patch(0, 1)
+  var spectator = Arena.from_bytes(fight.copy_of(0), 9), forgery = Forgery(patch)
+  _ = spectator.snapshot()
+  expect patch.size == 56 and forgery.pieces[0].number == 87
+
+  forgery.pieces.push(forgery.pieces[0])
+  forgery.count = 2
+  forgery.end = forgery.end *% 2 -% forgery.start
+  expect forgery.sealed().size == 76
+  expect_damaged(edit spectator, forgery.sealed())
+  spectator.apply_patch(patch)
+  expect spectator.bytes() == fight.copy_of(1)
+}
+
+test "a large patch that misses its end is damaged at its start, and doesn't fit elsewhere" {
+  var arena = long_game()
+  var forgery = Forgery(arena.patch(0, 1))
+  forgery.end = forgery.end +% 1
+  expect forgery.sealed().size == 76_856
+
+  (frame, refusal) = each((0, PatchError.damaged), (1, PatchError.does_not_fit))
+  var spectator = Arena.from_bytes(arena.copy_of(frame), 9)
+  _ = spectator.snapshot()
+  expect_refused(edit spectator, forgery.sealed(), refusal)
 }
 
 test "a patch of any size is damaged if it misses its end or would break the bookkeeping" {
