@@ -1,13 +1,17 @@
-// Writes many pieces at once, or none of them.
+// Changes to pieces of the heap, and writing many of them at once, or none.
 part of pages
 
 // New contents for one piece.
 pub data Change { piece: u32, contents: [u8; piece_size] }
 
+// What turns one frame into another: a change for each piece in which they differ, in ascending
+// order. The journal keeps one between each frame and the next, and a patch carries one.
+pub type Delta = List<Change>
+
 // The contents are copied in place, since building a whole Change first takes twice as long.
-pub inline fn add_change(edit changes: List<Change>, piece: u32, contents: [u8]) {
-  changes.push(Change { piece, contents: [0; piece_size] })
-  changes[changes.size - 1].contents.copy_from(contents)
+pub inline fn add_change(edit delta: Delta, piece: u32, contents: [u8]) {
+  delta.push(Change { piece, contents: [0; piece_size] })
+  delta[delta.size - 1].contents.copy_from(contents)
 }
 
 pub spec fn are_inside(changes: [Change], size: Int) -> Bool {

@@ -10,7 +10,7 @@
 // Until the first snapshot there's nothing to go back to, so a page that's written counts as saved
 // whole, and nothing is copied.
 part changes
-part comparing
+part excerpts
 part proofs/pages
 part proofs/excerpts
 
@@ -19,6 +19,7 @@ import ./links { Position, max_heap_size }
 
 pub const page_size = 1024
 pub const piece_size = 16
+pub const pieces_per_page = page_size / piece_size
 
 const blank_page = [u8(0); page_size]
 
@@ -474,12 +475,12 @@ pub fn Pages.copy_of(self, frame: Int) -> List<u8> fails RollbackError {
 
   @check_frame(frame)
   var bytes = copy @bytes
-  for index in reverse frame - @oldest_frame..@marks.size {
+  for later in reverse frame..@next_frame {
     invariant if @is_valid() {
-      every at in 0..bytes.size { bytes[at] == @byte_in(index, at) }
+      every at in 0..bytes.size { bytes[at] == @byte_in(later, at) }
     }
 
-    (start, end) = (@mark(index), @mark(index + 1))
+    (start, end) = (@mark_of(later), @mark_of(later + 1))
     @whole_pages.restore_run(start.whole_pages, end.whole_pages, edit bytes[..])
     @pieces.restore_run(start.pieces, end.pieces, edit bytes[..])
   }
@@ -487,9 +488,9 @@ pub fn Pages.copy_of(self, frame: Int) -> List<u8> fails RollbackError {
   bytes
 }
 
-// A frame's mark. The present comes after the newest frame.
-fn Pages.mark(self, index: Int) -> Mark {
-  if index < @marks.size { return @marks[index] }
+// `next_frame` stands for the present.
+fn Pages.mark_of(self, frame: Int) -> Mark {
+  if frame < @next_frame { return @marks[frame - @oldest_frame] }
   Mark { pieces: @pieces.end(), whole_pages: @whole_pages.end(), dirtied: @dirtied + @dirty.count }
 }
 

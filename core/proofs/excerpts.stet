@@ -1,4 +1,4 @@
-// Why a comparison finds every difference between two frames, and has both sides of it right.
+// Why two frames' excerpts have every piece in which they differ, and have both sides of it right.
 part of pages
 
 // A frame's bytes. `next_frame` stands for the present.
@@ -24,19 +24,15 @@ pub spec fn are_deltas_of(deltas: [Delta], frames: [List<u8>]) -> Bool {
     and every index in 0..deltas.size { is_delta(deltas[index], frames[index], frames[index + 1]) }
 }
 
-// A written piece is right on both sides, and any other is the same on both sides and in both
-// frames.
-pub spec fn Comparison.is_of(self, from: [u8], to: [u8]) -> Bool {
-  from.size == to.size
-    and same_pages(@from, @to)
-    and is_inside(@from, from.size)
-    and every at in 0..from.size {
-      if @written.has(at / piece_size) {
-        excerpted(@from, at) == from[at] and excerpted(@to, at) == to[at]
-      } else {
-        excerpted(@from, at) == excerpted(@to, at) and from[at] == to[at]
-      }
+// The excerpts have both sides of each piece in which the frames differ, and agree on any other.
+pub spec fn show_differences(before: Excerpt, after: Excerpt, start: [u8], end: [u8]) -> Bool {
+  start.size == end.size and every at in 0..start.size {
+    if differs(start, end, at / piece_size) {
+      excerpted(before, at) == start[at] and excerpted(after, at) == end[at]
+    } else {
+      excerpted(before, at) == excerpted(after, at)
     }
+  }
 }
 
 // What an excerpt has for the heap's byte `at`, if it has that page.
@@ -52,41 +48,53 @@ pub spec fn is_inside(excerpt: Excerpt, size: Int) -> Bool {
   every page: Int { not excerpt.has(page) or 0 <= page < size / page_size }
 }
 
-// The present, with the excerpt's pages in place of its own, is the frame that has this mark.
-pub spec fn Pages.shows(self, excerpt: Excerpt, index: Int) -> Bool {
-  every at in 0..@bytes.size { @seen_in(excerpt, at) == @byte_in(index, at) }
+// The present, with the excerpt's pages in place of its own, is this frame.
+pub spec fn Pages.shows(self, excerpt: Excerpt, frame: Int) -> Bool {
+  every at in 0..@bytes.size { @seen_in(excerpt, at) == @byte_in(frame, at) }
 }
 
-// One of the frames whose marks are in from..to saved this byte.
-spec fn Pages.was_saved(self, from: Int, to: Int, at: Int) -> Bool {
-  any index in from..to { @ring().saved(index, at) is not none }
+// One of the frames in earlier..later saved this byte.
+spec fn Pages.was_saved(self, earlier: Int, later: Int, at: Int) -> Bool {
+  any index in earlier - @oldest_frame..later - @oldest_frame {
+    @ring().saved(index, at) is not none
+  }
 }
 
-// The excerpt has each byte that was saved between two marks, as it was at the first. The two
-// frames agree on any other, and the excerpt has that from `rewound` or the present, if at all.
-pub spec fn Pages.has_undone(self, rewound: Excerpt, excerpt: Excerpt, from: Int, to: Int) -> Bool {
+// The excerpt has each byte that was saved between two frames, as it was in the earlier. They agree
+// on any other, and the excerpt has that from `rewound` or the present, if at all.
+pub spec fn Pages.has_undone(
+  self,
+  rewound: Excerpt,
+  excerpt: Excerpt,
+  earlier: Int,
+  later: Int,
+) -> Bool {
   every at in 0..@bytes.size {
-    if @was_saved(from, to, at) {
-      excerpted(excerpt, at) == @byte_in(from, at)
+    if @was_saved(earlier, later, at) {
+      excerpted(excerpt, at) == @byte_in(earlier, at)
     } else {
-      @byte_in(from, at) == @byte_in(to, at)
+      @byte_in(earlier, at) == @byte_in(later, at)
         and (excerpted(excerpt, at) is none or excerpted(excerpt, at) == @seen_in(rewound, at))
     }
   }
 }
 
-// The bytes that were saved between two marks have been brought forward to the mark `index`.
+// The bytes that were saved between two frames have been brought forward to `frame`.
 spec fn Pages.has_redone(
   self,
   before: Excerpt,
   after: Excerpt,
-  from: Int,
-  to: Int,
-  index: Int,
+  earlier: Int,
+  later: Int,
+  frame: Int,
 ) -> Bool {
   every at in 0..@bytes.size {
     excerpted(after, at)
-      == if @was_saved(from, to, at) { some(@byte_in(index, at)) } else { excerpted(before, at) }
+      == if @was_saved(earlier, later, at) {
+        some(@byte_in(frame, at))
+      } else {
+        excerpted(before, at)
+      }
   }
 }
 
@@ -103,22 +111,28 @@ spec fn same_pages(a: Excerpt, b: Excerpt) -> Bool {
   every page: Int { a.has(page) == b.has(page) }
 }
 
-spec fn has_pages_of<size>(excerpt: Excerpt, saved: Copies<size>, from: Int, to: Int) -> Bool {
+spec fn has_pages_of<size>(
+  excerpt: Excerpt,
+  saved: Copies<size>,
+  first_copy: Int,
+  end_copy: Int,
+) -> Bool {
   every at in 0..max_heap_size {
-    saved.earliest(from, to, at) is none or excerpt.has(at / page_size)
+    saved.earliest(first_copy, end_copy, at) is none or excerpt.has(at / page_size)
   }
 }
 
 spec fn restores<size>(
   saved: Copies<size>,
-  from: Int,
-  to: Int,
+  first_copy: Int,
+  end_copy: Int,
   before: Excerpt,
   after: Excerpt,
 ) -> Bool {
   every at in 0..max_heap_size {
     excerpted(before, at) is none
-      or excerpted(after, at) == (saved.earliest(from, to, at) else excerpted(before, at))
+      or excerpted(after, at)
+        == (saved.earliest(first_copy, end_copy, at) else excerpted(before, at))
   }
 }
 
@@ -153,7 +167,7 @@ proof fn delta_was_saved(pages: Pages, delta: [Change], index: Int) {
   claim every at in 0..pages.bytes.size {
     written(delta, at) is none or pages.ring().saved(index, at) is not none
   } by {
-    undoing(pages, index)
+    undoing(pages, pages.oldest_frame + index)
     prove every offset in 0..piece_size {
       (pages.ring().saved(index, at) is none)
         == (pages.ring().saved(index, at / piece_size * piece_size + offset) is none)
@@ -163,22 +177,12 @@ proof fn delta_was_saved(pages: Pages, delta: [Change], index: Int) {
   }
 }
 
-// The pieces that were saved between two marks, of the first `count`.
-spec fn Pages.pieces_saved(self, from: Int, to: Int, count: Int) -> SpecSet<Int> {
-  claim every piece: Int {
-    result.has(piece) == (0 <= piece < count and @was_saved(from, to, piece * piece_size))
-  }
-
-  if count <= 0 { return SpecSet<Int>() }
-  others = @pieces_saved(from, to, count - 1)
-  if @was_saved(from, to, (count - 1) * piece_size) { others.with_key(count - 1) } else { others }
-}
-
-proof fn pieces_are_whole(pages: Pages, from: Int, to: Int) {
+proof fn pieces_are_whole(pages: Pages, earlier: Int, later: Int) {
   claim every at in 0..pages.bytes.size {
-    pages.was_saved(from, to, at) == pages.was_saved(from, to, at / piece_size * piece_size)
+    pages.was_saved(earlier, later, at)
+      == pages.was_saved(earlier, later, at / piece_size * piece_size)
   } by {
-    prove every index in from..to {
+    prove every index in earlier - pages.oldest_frame..later - pages.oldest_frame {
       (pages.ring().saved(index, at) is none)
         == (pages.ring().saved(index, at / piece_size * piece_size) is none)
     } by {

@@ -269,14 +269,17 @@ proof fn frames_dropped(ring: Ring, wear: [u8], after: Ring, clean: [u8], target
   claim after.is_valid(clean)
 }
 
-// A byte of the frame that has this mark, or of the present, which comes after the newest.
-pub spec fn Pages.byte_in(self, index: Int, at: Int) -> u8 {
-  if index < @marks.size { @ring().byte(index, at) } else { @bytes.get(at) else 0 }
+// A byte of a frame. `next_frame` stands for the present.
+pub spec fn Pages.byte_in(self, frame: Int, at: Int) -> u8 {
+  if frame < @next_frame { @ring().byte(frame - @oldest_frame, at) } else { @bytes.get(at) else 0 }
 }
 
-proof fn undoing(pages: Pages, index: Int) {
-  require pages.is_valid(), 0 <= index < pages.marks.size
+proof fn undoing(pages: Pages, frame: Int) {
+  spec index = frame - pages.oldest_frame
+
+  require pages.is_valid(), pages.oldest_frame <= frame < pages.next_frame
+
   claim every at in 0..pages.bytes.size {
-    pages.byte_in(index, at) == (pages.ring().saved(index, at) else pages.byte_in(index + 1, at))
+    pages.byte_in(frame, at) == (pages.ring().saved(index, at) else pages.byte_in(frame + 1, at))
   }
 }

@@ -34,26 +34,6 @@ spec fn lists(patch: [u8], changes: [Change]) -> Bool {
   }
 }
 
-// The changes write only what `end` has. They cover all that differs in the pages that are done,
-// and in the first `pieces` of one more.
-spec fn covers(
-  changes: [Change],
-  start: [u8],
-  end: [u8],
-  done: [Int],
-  page: Int,
-  pieces: Int,
-) -> Bool {
-  every at in 0..end.size {
-    if written(changes, at) is some(byte) {
-      byte == end[at]
-    } else {
-      start.get(at) == end[at]
-        or not (done.has(at / 1024) or at / 1024 == page and at % 1024 < 16 * pieces)
-    }
-  }
-}
-
 proof fn listing_is_exact(patch: [u8], changes: [Change]) {
   require lists(patch, changes)
   claim every at: Int { listed(patch, changes.size, at) == written(changes, at) }
