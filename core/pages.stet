@@ -1,14 +1,16 @@
 // A fixed run of bytes that can be rewound to any of its last few snapshots.
 //
-// A write to a page after a snapshot marks the page dirty, and copies the old contents to that
-// snapshot. So a snapshot holds just what's needed to undo the frame that followed it. No other
-// module can write to the bytes, so no write can go unrecorded.
+// A write after a snapshot first copies the old contents to that snapshot. So a snapshot holds just
+// what's needed to undo the frame that followed it. No other module can write to the bytes, so no
+// write can go unrecorded.
 //
-// Most dirty pages have only a few bytes written, so a write saves just the pieces that it covers.
-// Each also adds to its page's wear, and a page that's worn out is saved whole, once for the frame.
-//
-// Until the first snapshot there's nothing to go back to, so a page that's written counts as saved
-// whole, and nothing is copied.
+// This file has the frames: taking snapshots, and going back to them. The parts have the rest:
+// - writing.stet saves what's about to be written, by the piece or by the page.
+// - window.stet lets a run of fields in one block skip those checks.
+// - changes.stet writes a patch's pieces.
+// - excerpts.stet looks at past frames without rolling back.
+part writing
+part window
 part changes
 part excerpts
 part proofs/pages
@@ -20,14 +22,6 @@ import ./links { Position, max_heap_size }
 pub const page_size = 1024
 pub const piece_size = 16
 pub const pieces_per_page = page_size / piece_size
-
-const blank_page = [u8(0); page_size]
-
-// A clean page has no wear. A piece adds 1, so a page is saved whole before its pieces take more
-// room than that would. Fields tend to be written in runs, so one of those adds more.
-const max_wear = 48
-const field_wear = 20
-const saved_whole = u8.max_value()
 
 // Spare room is given back once in this many snapshots, which has to be at most 300. Until then,
 // a burst of writes can reuse the room of the one before.
@@ -49,29 +43,6 @@ RollbackError is Shown {
 
 // How far each count had got when a snapshot was taken. What came after undoes the later frames.
 data Mark { pieces: Int, whole_pages: Int, dirtied: Int }
-
-// Where a run of bytes ends.
-type End = Int where 0 <= it <= max_heap_size
-
-// A field is a number in a region, and a region is a run of bytes that's known by where it starts.
-pub type FieldSize = Int where 1 <= it <= 8
-type Region = Int where 1 <= it < max_heap_size
-
-// The part of the last region written that's in a page which is saved whole. Its fields need no
-// more checks. It has at least 8 bytes, so that a field of any size fits, and it's measured by the
-// places where 4 bytes can start, since that's the commonest size.
-data Window { key: u64, start: Position, word_starts: WordStarts }
-
-type WordStarts = Int where 5 <= it <= page_size
-
-// No region starts at 0, so nothing is found in this.
-const closed = Window { key: 0, start: 0, word_starts: 5 }
-
-// The keys of two regions are far apart, so one comparison tests both the region and the offset.
-inline fn key_of(region: Region, offset: Position) -> u64 { u64((region << 32) + offset) }
-
-// The first `count` of these are the pages that were written since the newest snapshot.
-data DirtyList { pages: List<u32>, count: Size = 0 }
 
 pub type Pages {
   pub readonly bytes: List<u8>,
@@ -146,62 +117,6 @@ pub fn Pages.saved_pages(self) -> Int {
   @dirty.count + @dirtied - oldest.dirtied
 }
 
-// No byte has changed, apart from any in from..to.
-pub spec fn same_outside(before: [u8], after: [u8], from: Int, to: Int) -> Bool {
-  after.size == before.size
-    and every at in 0..after.size { from <= at < to or after[at] == before[at] }
-}
-
-// Lends `size` bytes for writing, once they have been saved.
-pub inline fn Pages.writable(edit self, at: Size, size: Size) -> edit [u8] {
-  require at + size <= @bytes.size
-
-  if size > 0 {
-    if at % piece_size + size > piece_size {
-      @save_range(at, at + size, 0)
-    } else {
-      @save_piece(at, 1)
-    }
-  }
-
-  @bytes[at..at + size]
-}
-
-pub inline fn Pages.store32(edit self, at: Size, value: u32) {
-  claim @bytes.le32(at) == value and same_outside(old @bytes, @bytes, at, at + 4)
-  claim @can_undo(old self)
-
-  @writable(at, 4).store_le32(0, value)
-}
-
-// Lends the piece that starts at `at`, which takes fewer tests than `writable` does.
-pub inline fn Pages.writable_piece(edit self, at: Int) -> edit [u8] {
-  require 0 <= at < @bytes.size and at % piece_size == 0
-
-  @save_piece(at, 1)
-  @bytes[at..at + piece_size]
-}
-
-// The first page is for what's written often, so it's always saved whole.
-pub inline fn Pages.writable_first_page(edit self) -> edit [u8] {
-  if @wear[0] != saved_whole { @save_page(0) }
-  @bytes[..page_size]
-}
-
-// Sets every byte to 0. A page that's all zeros already isn't written, so it isn't saved.
-pub fn Pages.wipe(edit self) {
-  claim @bytes.size == (old @bytes).size and every byte in @bytes { byte == 0 }
-  claim @can_undo(old self) and @has_no_window()
-
-  @close_window()
-  newest = @next_frame - 1
-  if not @marks.is_empty() and @wipes.last() != newest { @wipes.push_back(newest) }
-  for page in 0..@wear.size {
-    if @bytes.chunk(page, page_size) == blank_page { continue }
-    @writable(page * page_size, page_size).fill(0)
-  }
-}
-
 // Stops keeping track of any wipe that was just forgotten or undone, and returns whether there was
 // one. After a snapshot or a rollback, nothing has been written since the newest frame.
 fn Pages.drop_wipes(edit self) -> Bool {
@@ -221,148 +136,6 @@ fn Pages.release(edit self) {
   @whole_pages.shrink()
   spec after = Ring { ..before.ring(), pieces: @pieces, whole_pages: @whole_pages }
   proof copies_moved(before.ring(), @wear, after, @bytes)
-}
-
-// Returns a field's position, if it's in the window.
-pub inline fn Pages.find_in_window(self, region: Region, offset: Int, size: FieldSize) -> Int? {
-  claim if result is some(at) {
-    @window_region() == region
-      and at == region + offset
-      and 0 <= offset
-      and @window.start <= at
-      and at + size <= @window_end()
-  }
-
-  if not 0 <= offset < max_heap_size { return none }
-  distance = key_of(region, offset) -% @window.key
-  if distance < u64(@window.word_starts + (4 - size)) {
-    @window.start + Int(distance)
-  } else {
-    none
-  }
-}
-
-// Writes a field if it's in the window, and returns whether it was.
-pub inline fn Pages.write_in_window(
-  edit self,
-  region: Region,
-  offset: Int,
-  size: FieldSize,
-  store: fn(edit [u8]),
-) -> Bool {
-  at = @find_in_window(region, offset, size) else return false
-  store(edit @bytes[at..at + size])
-  true
-}
-
-// Lends a field for writing, and moves the window there if its page is saved whole. The caller has
-// to close the window if the region ceases to be one.
-pub inline fn Pages.writable_field(
-  edit self,
-  region: Region,
-  region_end: End,
-  at: Position,
-  size: FieldSize,
-) -> edit [u8] {
-  require region <= at and at + size <= region_end <= @bytes.size
-
-  page_start = at & ~(page_size - 1)
-  page_end = page_start + page_size
-  if @wear[at / page_size] == saved_whole and at + size <= page_end {
-    start = max(page_start, region)
-    word_starts = min(page_end, region_end) - start - 3
-    if word_starts >= 5 {
-      @window = Window { key: key_of(region, start - region), start, word_starts }
-    }
-  } else {
-    @save_field(at, size)
-  }
-
-  @bytes[at..at + size]
-}
-
-pub fn Pages.close_window(edit self) { @window = closed }
-
-// A simd function is never inlined. That keeps each `set_i32` small enough that a game's own
-// helpers around it still are, without which a match takes 1.5 times as long.
-simd fn Pages.save_field(edit self, at: Position, size: FieldSize) {
-  require at + size <= @bytes.size
-  claim @has_saved(old self, at, at + size)
-
-  page = at / page_size
-  if at % piece_size + size > piece_size {
-    @save_range(at, at + size, field_wear)
-  } else if page > 0 and @wear[page - 1] == saved_whole {
-    // The writes have most likely run on from that page, and will go on through this one.
-    @save_page(page)
-  } else {
-    @save_piece(at, field_wear)
-  }
-}
-
-inline fn Pages.save_piece(edit self, at: Position, extra_wear: u8) {
-  require at < @bytes.size, extra_wear <= max_wear
-  claim @has_saved(old self, at - at % piece_size, at - at % piece_size + piece_size)
-
-  page = at / page_size
-  wear = @wear[page]
-  if wear <= max_wear - extra_wear and not @marks.is_empty() {
-    spec before = self
-    @dirty.set_wear(edit @wear[..], page, wear, wear + extra_wear)
-    piece = u32(at / piece_size)
-    @pieces.push(@bytes, piece)
-    spec after = Ring { ..before.ring(), pieces: @pieces }
-    proof pieces_added(before.ring(), before.wear, after, @wear, @bytes, piece, piece + 1)
-  } else if wear != saved_whole {
-    @save_page(page)
-  }
-}
-
-fn Pages.save_range(edit self, from: Position, to: End, extra_wear: u8) {
-  require from < to <= @bytes.size
-  claim @has_saved(old self, from, to)
-
-  spec before = self
-  for page in from / page_size..(to - 1) / page_size + 1 {
-    invariant @has_saved(before, from, min(to, page * page_size))
-
-    wear = @wear[page]
-    if wear == saved_whole { continue }
-    first = max(from, page * page_size) / piece_size
-    end = (min(to, (page + 1) * page_size) + piece_size - 1) / piece_size
-    worn = Int(wear) + end - first + extra_wear
-    if worn > max_wear or @marks.is_empty() {
-      @save_page(page)
-    } else {
-      @save_run(page, u32(first), u32(end), u8(worn))
-    }
-  }
-}
-
-// Saves the pieces in first..end, which are all in one page.
-inline fn Pages.save_run(edit self, page: Size, first: u32, end: u32, worn: u8) {
-  require page < @wear.size
-  proved require @wear[page] != saved_whole, worn != saved_whole
-  proved require page * page_size <= first * piece_size, end * piece_size <= (page + 1) * page_size
-  claim @has_saved(old self, first * piece_size, end * piece_size)
-
-  spec before = self
-  @dirty.set_wear(edit @wear[..], page, @wear[page], worn)
-  @pieces.push_run(@bytes, first, end)
-  spec after = Ring { ..before.ring(), pieces: @pieces }
-  proof pieces_added(before.ring(), before.wear, after, @wear, @bytes, first, end)
-}
-
-fn Pages.save_page(edit self, page: Size) {
-  require page < @wear.size
-  claim @has_saved(old self, page * page_size, (page + 1) * page_size)
-
-  spec before = self
-  @dirty.set_wear(edit @wear[..], page, @wear[page], saved_whole)
-  if @marks.is_empty() { return }
-  @whole_pages.push(@bytes, u32(page))
-  spec after = Ring { ..before.ring(), whole_pages: @whole_pages }
-  proof page_added(before.ring(), before.wear, after, @wear, @bytes, page)
 }
 
 // Saves the bytes as they are now, and returns the frame's number. If the ring is full, the oldest
@@ -492,28 +265,4 @@ pub fn Pages.copy_of(self, frame: Int) -> List<u8> fails RollbackError {
 fn Pages.mark_of(self, frame: Int) -> Mark {
   if frame < @next_frame { return @marks[frame - @oldest_frame] }
   Mark { pieces: @pieces.end(), whole_pages: @whole_pages.end(), dirtied: @dirtied + @dirty.count }
-}
-
-// Whether a page was clean is hard to predict, so it's always put in the list's next place, and
-// then counted or not.
-inline fn DirtyList.set_wear(edit self, edit wear: [u8], page: Size, before: u8, after: u8) {
-  require page < wear.size
-  proved require before == wear[page]
-  claim wear == (old wear).with_item_at(page, after)
-  claim if (old self).has_all(old wear) { @has_all(wear) }
-
-  @pages[@count] = u32(page)
-  @count += Int(before == 0)
-  wear[page] = after
-}
-
-// Cleans the pages in the list, and returns how many there were.
-fn DirtyList.clean(edit self, edit wear: [u8]) -> Size {
-  claim if (old self).has_all(old wear) {
-    @has_all(wear) and every level in wear { level == 0 }
-  }
-
-  for page in @pages[..@count] { wear[page] = 0 }
-
-  replace(edit @count, 0)
 }
