@@ -4,7 +4,8 @@
 // what's needed to undo the frame that followed it. No other module can write to the bytes, so no
 // write can go unrecorded.
 //
-// This file has the frames: taking snapshots, and going back to them. The parts have the rest:
+// This file takes the snapshots, goes back to them, and gives back their spare room when
+// releases.stet says to. The parts have the rest:
 // - writing.stet saves what's about to be written, by the piece or by the page.
 // - window.stet lets a run of fields in one block skip those checks.
 // - changes.stet writes a patch's pieces.
@@ -18,14 +19,11 @@ part proofs/excerpts
 
 import ./copies { Copies }
 import ./links { Position, max_heap_size }
+import ./releases { Schedule }
 
 pub const page_size = 1024
 pub const piece_size = 16
 pub const pieces_per_page = page_size / piece_size
-
-// Spare room is given back once in this many snapshots, which has to be at most 300. Until then,
-// a burst of writes can reuse the room of the one before.
-const snapshots_between_releases = 256
 
 // How many snapshots are kept.
 pub type History = Int where it >= 1
@@ -53,12 +51,8 @@ pub type Pages {
   pieces: Copies<piece_size> = Copies(),
   whole_pages: Copies<page_size> = Copies(),
 
-  // For each wipe that can still be undone, the frame that came before it. A wipe can save as much
-  // as the whole heap, which is too much room to keep for later frames.
-  wipes: Deque<Int> = Deque(),
-
-  // Frame numbers wouldn't do for this, since rollbacks can keep them from advancing.
-  snapshots_since_release: Size = 0,
+  // When the spare room in those two is given back.
+  releases: Schedule = Schedule(),
 
   dirty: DirtyList,
 
@@ -117,29 +111,8 @@ pub fn Pages.saved_pages(self) -> Int {
   @dirty.count + @dirtied - oldest.dirtied
 }
 
-// Stops keeping track of any wipe that was just forgotten or undone, and returns whether there was
-// one. After a snapshot or a rollback, nothing has been written since the newest frame.
-fn Pages.drop_wipes(edit self) -> Bool {
-  count = @wipes.size
-  while @wipes.first() is some(frame) and frame < @oldest_frame { @wipes.pop_front() }
-  while @wipes.last() is some(frame) and frame >= @next_frame - 1 { @wipes.pop_back() }
-  @wipes.size < count
-}
-
-// Gives back the room that no frame is using.
-fn Pages.release(edit self) {
-  claim @can_undo(old self)
-
-  spec before = self
-  @snapshots_since_release = 0
-  @pieces.shrink()
-  @whole_pages.shrink()
-  spec after = Ring { ..before.ring(), pieces: @pieces, whole_pages: @whole_pages }
-  proof copies_moved(before.ring(), @wear, after, @bytes)
-}
-
-// Saves the bytes as they are now, and returns the frame's number. If the ring is full, the oldest
-// frame is forgotten.
+// Saves the bytes as they are now, and returns the frame's number. If the history is full, the
+// oldest frame is forgotten.
 pub fn Pages.snapshot(edit self) -> Int {
   claim result == old @next_frame and @next_frame == result + 1
   claim @oldest_frame == max(old @oldest_frame, @next_frame - @history)
@@ -173,9 +146,7 @@ pub fn Pages.snapshot(edit self) -> Int {
     frame_added(before.ring(), before.wear, after, @wear, @bytes, forgotten)
   }
 
-  @snapshots_since_release += 1
-  is_wipe_gone = not @wipes.is_empty() and @drop_wipes()
-  if is_wipe_gone or @snapshots_since_release == snapshots_between_releases { @release() }
+  if @releases.note_snapshot(@oldest_frame) { @release() }
   @next_frame - 1
 }
 
@@ -233,7 +204,18 @@ pub fn Pages.roll_back(edit self, frame: Int) fails RollbackError {
     prove @bytes == ring.frames[target]
   }
 
-  if not @wipes.is_empty() and @drop_wipes() { @release() }
+  if @releases.note_rollback(frame) { @release() }
+}
+
+// Gives back the room that no frame is using.
+fn Pages.release(edit self) {
+  claim @can_undo(old self)
+
+  spec before = self
+  @pieces.shrink()
+  @whole_pages.shrink()
+  spec after = Ring { ..before.ring(), pieces: @pieces, whole_pages: @whole_pages }
+  proof copies_moved(before.ring(), @wear, after, @bytes)
 }
 
 // Refuses a frame that can't be restored.

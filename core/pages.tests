@@ -29,7 +29,7 @@ test "only the last few frames can be restored" {
   expect pages.roll_back(3) fails :not_saved
 }
 
-test "one busy frame doesn't make the pool grow again each time around the ring" {
+test "a busy frame reuses the room of the last one that was forgotten" {
   var pages = blank(16, 4)
   for frame in 0..1000 {
     _ = pages.snapshot()
@@ -107,7 +107,7 @@ test "once a wipe is gone, a busy frame's room is kept for the next one again, b
   expect pages.whole_pages.capacity() == 0
 }
 
-// What the ring really holds. `saved_pages()` is only a count that's kept beside it.
+// What the snapshots really hold. `saved_pages()` is only a count that's kept beside it.
 fn Pages.held_bytes(self) -> Int {
   (@pieces.end() - @pieces.first) * piece_size
     + (@whole_pages.end() - @whole_pages.first) * page_size

@@ -69,8 +69,7 @@ pub fn Pages.wipe(edit self) {
   claim @can_undo(old self) and @has_no_window()
 
   @close_window()
-  newest = @next_frame - 1
-  if not @marks.is_empty() and @wipes.last() != newest { @wipes.push_back(newest) }
+  if not @marks.is_empty() { @releases.note_wipe(@next_frame - 1) }
   for page in 0..@wear.size {
     if @bytes.chunk(page, page_size) == blank_page { continue }
     @writable(page * page_size, page_size).fill(0)
