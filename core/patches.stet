@@ -66,6 +66,8 @@ fn Patch.encode(self) -> List<u8> {
   bytes
 }
 
+// Refuses a patch for the first of these: its own damage, that it doesn't fit the heap, and what it
+// would leave there.
 pub fn apply(edit pages: Pages, bytes: [u8]) fails PatchError {
   claim if fails { identical(pages, old pages) }
   claim if succeeds { allocator.is_sound(pages.bytes) and pages.has_no_window() }
@@ -74,8 +76,8 @@ pub fn apply(edit pages: Pages, bytes: [u8]) fails PatchError {
 
   patch = decode(bytes)
   proof listing_is_exact(bytes, patch.delta)
-  patch.check_ends(pages.bytes)
-  if not pages.write_if(patch.delta, heap => patch.may_leave(heap)) { fail :damaged }
+  if not patch.starts_from(pages.bytes) { fail :does_not_fit }
+  if not patch.write_if_end_is_right(edit pages) { fail :damaged }
 }
 
 // Finds all the damage that shows without a heap.
@@ -107,18 +109,32 @@ fn decode(bytes: [u8]) -> Patch fails PatchError {
   Patch { heap_size, start: bytes.load_le64(start_at), end: bytes.load_le64(end_at), delta }
 }
 
-// With this many changes, it's quicker to sum the whole heap that they leave than to follow each.
-fn Patch.is_large(self) -> Bool { @delta.size > @heap_size / piece_size / 8 }
-
-// Checks that the patch starts from this heap, and that a small one leads where it says.
-fn Patch.check_ends(self, heap: [u8]) fails PatchError {
-  proved require are_inside(@delta, @heap_size)
+fn Patch.starts_from(self, heap: [u8]) -> Bool {
   claim never panics
   claim terminates
-  claim if succeeds { heap.size == @heap_size }
+  claim if result { heap.size == @heap_size }
 
-  if heap.size != @heap_size or checksums.of_bytes(heap) != @start { fail :does_not_fit }
-  if @is_large() { return }
+  heap.size == @heap_size and checksums.of_bytes(heap) == @start
+}
+
+// Writes the patch to a heap that it starts from, if what that leaves has the end's checksum and
+// can be opened. Returns whether it did.
+fn Patch.write_if_end_is_right(self, edit pages: Pages) -> Bool {
+  proved require are_inside(@delta, pages.bytes.size)
+
+  // With this many changes, it's quicker to sum the whole heap that they leave than to follow each.
+  if @delta.size > @heap_size / piece_size / 8 {
+    pages.write_if(@delta, heap => allocator.would_open(heap) and checksums.of_bytes(heap) == @end)
+  } else {
+    @checksum_after(pages.bytes) == @end and pages.write_if(@delta, allocator.would_open)
+  }
+}
+
+// The checksum that the changes would leave, in a heap that the patch starts from.
+fn Patch.checksum_after(self, heap: [u8]) -> u64 {
+  proved require are_inside(@delta, heap.size)
+  claim never panics
+  claim terminates
 
   var sum = @start
   for change in @delta {
@@ -126,14 +142,5 @@ fn Patch.check_ends(self, heap: [u8]) fails PatchError {
     sum = sum +% checksums.change(change.piece, before, change.contents)
   }
 
-  if sum != @end { fail :damaged }
-}
-
-// Whether the heap that the patch leaves can be opened, and is the one that a large patch says.
-fn Patch.may_leave(self, heap: [u8]) -> Bool {
-  claim never panics
-  claim terminates
-  claim if result { allocator.is_sound(heap) }
-
-  allocator.would_open(heap) and (not @is_large() or checksums.of_bytes(heap) == @end)
+  sum
 }
