@@ -16,6 +16,28 @@ LoadError is Shown {
 // The heap is copied this far ahead of the check, which then finds its headers in the cache.
 const copy_ahead = 16 * 1024
 
+// A walk over the blocks and gaps, which has checked those before `at`. `last_gap` is the span of
+// the gap that ends there, or 0.
+data Walk {
+  at: Int,
+  last_gap: Int = 0,
+  gap_count: Int = 0,
+  gap_total: Int = 0,
+  live_count: Int = 0,
+  gap_places: ProofOnly<SpecSet<Int>> = proof_only(SpecSet<Int>()),
+}
+
+spec fn Walk.is_right_about(self, bytes: [u8]) -> Bool {
+  @at % granule == 0
+    and @at >= top_size(bytes)
+    and 0 <= @gap_count <= @at
+    and 0 <= @gap_total <= @at
+    and 0 <= @live_count <= @at
+    and has_walked(bytes, @gap_places, @at, @last_gap, @live_count, @gap_total)
+    and @gap_count == @gap_places.size()
+    and every gap: Int { gap < @at or not @gap_places.has(gap) }
+}
+
 // What a walk from one end of the heap to the other found. `final_span` is that of the gap that
 // ends the heap, or 0.
 data Gaps { count: Int, final_span: Int, places: ProofOnly<SpecSet<Int>> }
@@ -34,9 +56,20 @@ pub fn checked_copy(bytes: [u8]) -> List<u8> fails LoadError {
   claim if succeeds { result == bytes and is_sound(bytes) }
 
   check_title(bytes)
-  var heap = List<u8>()
+  var walk = Walk(bytes), heap = List<u8>()
   heap.reserve_exact(bytes.size)
-  gaps = check_blocks(bytes, true, edit heap)
+  while walk.at < bytes.size {
+    invariant walk.is_right_about(bytes)
+      and heap.size <= walk.at
+      and heap.size <= bytes.size
+      and heap == bytes[..heap.size]
+    decreases bytes.size - walk.at
+
+    heap.extend(bytes[heap.size..min(walk.at + copy_ahead, bytes.size)])
+    walk.check_blocks(bytes, heap.size)
+  }
+
+  gaps = walk.finish(bytes)
   heap.extend(bytes[heap.size..])
   check_bins(bytes, gaps)
   heap
@@ -48,10 +81,11 @@ pub fn would_open(bytes: [u8]) -> Bool {
   claim terminates
   claim if result { is_sound(bytes) }
 
-  var nothing = List<u8>()
   {
     check_title(bytes)
-    check_bins(bytes, check_blocks(bytes, false, edit nothing))
+    var walk = Walk(bytes)
+    walk.check_blocks(bytes, bytes.size)
+    check_bins(bytes, walk.finish(bytes))
   } catch _ {
     return false
   }
@@ -65,48 +99,53 @@ fn check_title(bytes: [u8]) fails LoadError {
   if bytes.size % page_size != 0 or not page_size <= bytes.size <= max_heap_size { fail :damaged }
 }
 
-// Walks the blocks and gaps from end to end. It can add the bytes that it passes to `copied`.
-fn check_blocks(bytes: [u8], is_copying: Bool, edit copied: List<u8>) -> Gaps fails LoadError {
-  require page_size <= bytes.size <= max_heap_size, bytes.size % page_size == 0, copied.is_empty()
-  claim copied.size <= bytes.size and copied == bytes[..copied.size]
-  claim if succeeds { result.are_those_of(bytes) }
+fn Walk.new(bytes: [u8]) -> Walk {
+  require page_size <= bytes.size <= max_heap_size, bytes.size % page_size == 0
+  claim result.is_right_about(bytes)
 
-  spec var places = SpecSet<Int>()
   proof walk_starts(bytes)
-  var at = blocks_start(bytes.size), last_gap = 0, gap_count = 0, gap_total = 0, live_count = 0
-  while at < bytes.size {
-    invariant at % granule == 0 and copied.size <= bytes.size and copied == bytes[..copied.size]
-    invariant at >= top_size(bytes)
-      and has_walked(bytes, places, at, last_gap, live_count, gap_total)
-    invariant gap_count == places.size() and every gap: Int { gap < at or not places.has(gap) }
+  Walk { at: blocks_start(bytes.size) }
+}
 
-    spec earlier_gap = last_gap
-    spec earlier_count = live_count
-    spec earlier_total = gap_total
-    if at >= copied.size and is_copying {
-      copied.extend(bytes[copied.size..min(at + copy_ahead, bytes.size)])
-    }
+// Goes on through each block and gap that starts before `end`.
+inline fn Walk.check_blocks(edit self, bytes: [u8], end: Int) fails LoadError {
+  require page_size <= bytes.size <= max_heap_size, bytes.size % page_size == 0, end <= bytes.size
+  proved require @is_right_about(bytes)
+  claim if succeeds { @is_right_about(bytes) and @at >= end }
 
-    var span: Int = word(bytes, at)
-    if is_live(bytes, at) {
-      if word(bytes, at + gap_before) != last_gap { fail :damaged }
+  while @at < end {
+    invariant @is_right_about(bytes)
+
+    spec before = self
+    var span: Int = word(bytes, @at)
+    if is_live(bytes, @at) {
+      if word(bytes, @at + gap_before) != @last_gap { fail :damaged }
       span = span_for(span)
-      last_gap = 0
-      live_count += 1
+      @last_gap = 0
+      @live_count += 1
     } else {
-      if last_gap != 0 or span % granule != 0 or not granule <= span <= bytes.size - at {
+      if @last_gap != 0 or span % granule != 0 or not granule <= span <= bytes.size - @at {
         fail :damaged
       }
 
-      last_gap = span
-      gap_count += 1
-      gap_total += span
+      @last_gap = span
+      @gap_count += 1
+      @gap_total += span
+      @gap_places = proof_only(@gap_places.with_key(@at))
     }
 
-    proof walk_goes_on(bytes, places, at, earlier_gap, earlier_count, earlier_total)
-    spec places = if has_block(bytes, at) { places } else { places.with_key(at) }
-    at += span
+    proof walk_goes_on(
+      bytes, before.gap_places, @at, before.last_gap, before.live_count, before.gap_total,
+    )
+    @at += span
   }
+}
+
+// Checks that the walk ended with the heap, and that its totals are those in the bookkeeping.
+fn Walk.finish(self, bytes: [u8]) -> Gaps fails LoadError {
+  require page_size <= bytes.size <= max_heap_size, bytes.size % page_size == 0
+  proved require @is_right_about(bytes)
+  claim if succeeds { result.are_those_of(bytes) }
 
   // A stray bit would let a handle into the middle of a block.
   var live_bits = 0
@@ -117,8 +156,11 @@ fn check_blocks(bytes: [u8], is_copying: Bool, edit copied: List<u8>) -> Gaps fa
     proof ones_are_counted(bytes, page)
   }
 
-  if at != bytes.size or live_bits != live_count or gap_total != free_bytes(bytes) { fail :damaged }
-  Gaps { count: gap_count, final_span: last_gap, places: proof_only(places) }
+  if @at != bytes.size or live_bits != @live_count or @gap_total != free_bytes(bytes) {
+    fail :damaged
+  }
+
+  Gaps { count: @gap_count, final_span: @last_gap, places: @gap_places }
 }
 
 // Checks that the bins list each gap once, and nothing else. No gap can come twice, since it names
