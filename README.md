@@ -246,7 +246,7 @@ Nothing is proved about how much time or memory a call takes.
 - The checksum is the number that the formula above gives. The proofs cover its sum for a whole heap,
   but not the steps of `mix`, or bytes of other lengths.
 - Different bytes have different checksums, in samples where bits are set or values change places.
-- Checksums and patches after the first don't cost more on a larger heap: test/asking_cost.stet times
+- Checksums and patches after the first don't cost more on a larger heap: test/heap_size.stet times
   them on 64 KiB and 512 MiB, when every frame asks and when every 100th does. Nor do they cost
   more for old frames: test/asking_age.stet times them in long histories and short ones, and
   test/replay.stet saves a minute's replay.

@@ -1,6 +1,7 @@
 // Checks that applying a patch takes no longer than README.md says.
 import rollback { Arena }
 import /test/checks { confirm }
+import /test/timing { best_times_until, time, timed }
 
 const heap_size = 8 << 20
 
@@ -8,24 +9,25 @@ const heap_size = 8 << 20
 // takes.
 pub fn check_patch(edit arena: Arena, has_snapshot: Bool) {
   (start, end, patch) = (arena.copy_of(0), arena.copy_of(1), arena.patch(0, 1))
+  best = best_times_until(
+    (turns, times) => turns == 200
+      or turns >= 20 and times[1] <= time_limit(times[0], start.size, patch.size),
+    () => time_patch(start, patch, end, has_snapshot),
+  )
 
-  // A busy machine slows some of these turns, but not the best of them.
-  var opening = 1h, applying = 1h
-  for turn in 1..=200 {
-    began = Clock.monotonic()
-    var spectator = Arena.from_bytes(start, 9)
-    opening = min(opening, Clock.monotonic() - began)
-    if has_snapshot { _ = spectator.snapshot() }
-    opened = Clock.monotonic()
-    spectator.apply_patch(patch)
-    applying = min(applying, Clock.monotonic() - opened)
-    confirm(spectator.bytes() == end, "the patch leads to its end")
-    if turn >= 20 and applying <= time_limit(opening, start.size, patch.size) { break }
-  }
-
+  (opening, applying) = (best[0], best[1])
   Console.print("{patch.size} bytes took {applying} to apply, and opening took {opening}")
   limit = time_limit(opening, start.size, patch.size)
   confirm(applying <= limit, "{patch.size} bytes are applied in {limit}, and not {applying}")
+}
+
+// Returns how long it takes to open the start, and then to apply the patch.
+fn time_patch(start: [u8], patch: [u8], end: [u8], has_snapshot: Bool) -> List<Duration> {
+  var (spectator, opening) = timed(() => Arena.from_bytes(start, 9))
+  if has_snapshot { _ = spectator.snapshot() }
+  applying = time(() => spectator.apply_patch(patch))
+  confirm(spectator.bytes() == end, "the patch leads to its end")
+  [opening, applying]
 }
 
 // README.md's 2 ms for each MB is for a machine that opens 8 MiB in a millisecond, or a faster one.

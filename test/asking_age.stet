@@ -2,7 +2,9 @@
 // has just those frames. The games, the first request's place and the frames are drawn at random.
 import random
 import rollback { Arena }
+import ./checks { confirm }
 import ./online_match { new_world, play_frame }
+import ./timing { best_times, timed }
 
 const games = 8
 const requests_in_each = 10
@@ -40,28 +42,24 @@ fn Game.replay(self, first: Int, last: Int) -> Arena {
   arena
 }
 
-// A busy machine slows some of these turns, but not the best of them.
-fn costs_no_more<E>(
+fn check_cost<E>(
+  what: Str,
   edit long: Arena,
   edit short: Arena,
   ask: fn(edit Arena) -> u64 fails E,
-) -> Bool {
-  var best_long = 1h, best_short = 1h
-  for _ in 0..30 {
-    start = Clock.monotonic()
-    answer = ask(edit long)
-    middle = Clock.monotonic()
-    if ask(edit short) != answer { panic("the two arenas agree") }
-    best_short = min(best_short, Clock.monotonic() - middle)
-    best_long = min(best_long, middle - start)
-  }
+) {
+  best = best_times(30, () => {
+    (long_answer, long_time) = timed(() => ask(edit long))
+    (short_answer, short_time) = timed(() => ask(edit short))
+    confirm(long_answer == short_answer, "the two arenas agree on {what}")
+    [long_time, short_time]
+  })
 
-  if best_long <= best_short * max_ratio + allowance { return true }
-  Log.line("a request took {best_long} in a long history, and {best_short} in a short one")
-  false
+  limit = best[1] * max_ratio + allowance
+  confirm(best[0] <= limit, "{what} takes at most {limit} in a long history, and not {best[0]}")
 }
 
-fn main() -> u8 {
+fn main() {
   var rng = random.new(1)
   for _ in 0..games {
     var game = random_game(edit rng)
@@ -70,15 +68,13 @@ fn main() -> u8 {
       last = min(first + rng.below(4), game.inputs.size)
       (from, to) = if rng.below(2) == 0 { (first, last) } else { (last, first) }
       var short = game.replay(first, last)
-      if not costs_no_more(edit game.arena, edit short, (edit arena) => arena.checksum_of(from))
-          or not costs_no_more(edit game.arena, edit short, (edit arena) => {
-            rollback.checksum(arena.patch(from, to))
-          }) {
-        Log.line("that was for frames {from} and {to} of {game.inputs.size}")
-        return 1
-      }
+      check_cost("the checksum of {from}", edit game.arena, edit short, (edit arena) => {
+        arena.checksum_of(from)
+      })
+
+      check_cost("the patch from {from} to {to}", edit game.arena, edit short, (edit arena) => {
+        rollback.checksum(arena.patch(from, to))
+      })
     }
   }
-
-  0
 }

@@ -2,7 +2,7 @@
 // The burst, what becomes of it and the use of checksums are drawn at random.
 import random
 import rollback { Arena, Block, History }
-import ./checks { takes_no_longer }
+import ./timing { takes_no_longer, time }
 
 const games = 8
 const long_history = 2000
@@ -48,17 +48,11 @@ fn time_game(history: History, seed: Int) -> List<Duration> {
   write_burst(edit arena, block, burst)
   for _ in 0..rng.below(3) { _ = arena.snapshot() }
   is_undone = rng.below(2) == 0
-  if is_undone {
-    start = Clock.monotonic()
-    arena.roll_back(history)
-    times.push(Clock.monotonic() - start)
-  }
+  if is_undone { times.push(time(() => arena.roll_back(history))) }
 
   for frame in 0..if is_undone { 300 } else { history + 300 } {
     write_frame(edit arena, block, frame)
-    start = Clock.monotonic()
-    _ = arena.snapshot()
-    times.push(Clock.monotonic() - start)
+    times.push(time(() => { _ = arena.snapshot() }))
   }
 
   times

@@ -1,7 +1,8 @@
 // Checks that forgetting or undoing a knockout takes no longer with a long history.
 import rollback { Arena, History }
-import ./checks { confirm, takes_no_longer }
+import ./checks { confirm }
 import ./online_match { new_world, play_frame }
+import ./timing { takes_no_longer, time }
 
 // Times each snapshot, until a few after the one that forgets the old round.
 fn time_new_round(history: History) -> List<Duration> {
@@ -12,9 +13,7 @@ fn time_new_round(history: History) -> List<Duration> {
   block = arena.allocate(40 << 10)
   List.filled_by(max(history, 3600) + 5, frame => {
     arena.edit_bytes(block, 0, 40 << 10).fill(u8.wrap(frame))
-    start = Clock.monotonic()
-    _ = arena.snapshot()
-    Clock.monotonic() - start
+    time(() => { _ = arena.snapshot() })
   })
 }
 
@@ -23,9 +22,7 @@ fn time_wrong_knockout(history: History) -> List<Duration> {
   for frame in 1..history { play_frame(edit arena, i32(frame)) }
   newest = copy arena.bytes()
   arena.clear()
-  start = Clock.monotonic()
-  arena.roll_back(history - 1)
-  elapsed = Clock.monotonic() - start
+  elapsed = time(() => arena.roll_back(history - 1))
   confirm(arena.bytes() == newest, "the newest frame is restored")
   [elapsed]
 }
