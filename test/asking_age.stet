@@ -3,8 +3,8 @@
 import random
 import rollback { Arena }
 import ./checks { confirm }
-import ./online_match { new_world, play_frame }
 import ./timing { best_times, timed }
+import ./world { new_world, play_frame }
 
 const games = 8
 const requests_in_each = 10

@@ -1,8 +1,8 @@
 // Checks that forgetting or undoing a knockout takes no longer with a long history.
 import rollback { Arena, History }
 import ./checks { confirm }
-import ./online_match { new_world, play_frame }
 import ./timing { takes_no_longer, time }
+import ./world { new_world, play_frame }
 
 // Times each snapshot, until a few after the one that forgets the old round.
 fn time_new_round(history: History) -> List<Duration> {

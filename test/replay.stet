@@ -2,7 +2,7 @@
 import random
 import rollback { Arena, checksum }
 import ./checks { confirm }
-import ./online_match { new_world, play_frame }
+import ./world { new_world, play_frame }
 
 const frames = 3600
 const time_limit = 2s
