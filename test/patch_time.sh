@@ -3,7 +3,5 @@
 # in Stet gets a development build, which takes twice as long over each piece.
 set -e
 mkdir -p tmp
-for name in large_patch patch_cost; do
-  stet build "bench/$name.stet" -o "tmp/$name"
-  "tmp/$name"
-done
+stet build test/optimized/patch_time.stet -o tmp/patch_time
+tmp/patch_time

@@ -1,4 +1,5 @@
-// Checks that applying a patch takes no longer than README.md says.
+// Checks that applying a patch takes no longer than README.md says. test/patch_time.sh runs it.
+import random
 import rollback { Arena }
 import /test/checks { confirm }
 import /test/timing { best_times_until, time, timed }
@@ -7,7 +8,7 @@ const heap_size = 8 << 20
 
 // Has a spectator apply the patch from frame 0 to 1, and checks what it leaves and how long it
 // takes.
-pub fn check_patch(edit arena: Arena, has_snapshot: Bool) {
+fn check_patch(edit arena: Arena, has_snapshot: Bool) {
   (start, end, patch) = (arena.copy_of(0), arena.copy_of(1), arena.patch(0, 1))
   best = best_times_until(
     (turns, times) => turns == 200
@@ -35,7 +36,7 @@ fn time_limit(opening: Duration, heap: Size, patch: Size) -> Duration {
   opening * 2 + max(2ms, opening * (16 << 20) / heap) * patch / 1_000_000
 }
 
-fn main() {
+fn check_knockout_patch() {
   var arena = Arena(heap_size, 9)
   arena.edit_bytes(arena.allocate(7 << 20), 0, 7 << 20).fill(1)
   _ = arena.snapshot()
@@ -44,4 +45,28 @@ fn main() {
   confirm(arena.patch(0, 1).size == 9_175_236, "a knockout's patch has its size")
   confirm(arena.copy_of(1) == Arena(heap_size, 1).bytes(), "a knockout leaves a new arena's bytes")
   for has_snapshot in [false, true] { check_patch(edit arena, has_snapshot) }
+}
+
+fn check_patches_of_any_size_and_density() {
+  var rng = random.new(1)
+  for _ in 0..16 {
+    var arena = Arena(rng.between(8, 16) << 20, 2)
+    block = arena.allocate(arena.bytes().size / 8 * 7)
+    arena.edit_bytes(block, 0, arena.size_of(block)).fill(1)
+    _ = arena.snapshot()
+
+    // It writes runs of some length, some distance apart, in some of the block.
+    (run, gap) = (16 << rng.below(8), 16 << rng.below(10))
+    for at in 0..(arena.size_of(block) >> rng.below(3)) - run by run + gap {
+      arena.edit_bytes(block, at, run).fill(2)
+    }
+
+    _ = arena.snapshot()
+    check_patch(edit arena, has_snapshot: rng.below(2) == 0)
+  }
+}
+
+fn main() {
+  check_knockout_patch()
+  check_patches_of_any_size_and_density()
 }
