@@ -4,7 +4,8 @@
 import random
 import rollback { Arena }
 import ./fight { Button }
-import ./netplay { Peer, Seat, max_delay }
+import ./netplay { Peer, max_delay }
+import ./spectator { Spectator, join }
 
 const match_frames = 900
 const frames_per_line = 30
@@ -22,25 +23,6 @@ fn random_script(edit rng: random.Rng, frames: Size) -> Script {
   }
 
   script
-}
-
-data Spectator { seat: Seat, arena: Arena, patches: Int = 0, patch_bytes: Int = 0 }
-
-fn join(edit peer: Peer) -> Spectator? {
-  admission = try peer.admit_spectator()
-  Spectator { seat: admission.seat, arena: Arena.from_bytes(admission.bytes, 1) }
-}
-
-// Returns false if the spectator has to join again.
-fn Spectator.follow(edit self, edit peer: Peer) -> Bool {
-  :patches(patches) = peer.take_patches(@seat) else return false
-  for patch in patches {
-    @arena.apply_patch(patch)
-    @patches += 1
-    @patch_bytes += patch.size
-  }
-
-  true
 }
 
 data Match { peers: [Peer; 2], spectator: Spectator }

@@ -1,3 +1,5 @@
+import ./spectator { Spectator, join }
+
 test "a wrong guess can be mended after the longest delay, and no later" {
   var peer = Peer(:left)
   delay = each(max_delay, max_delay + 1)
@@ -31,30 +33,17 @@ test "peers that played different buttons find the first frame where they differ
   expect left.compare(right.checksums) fails Desync { frame: 3 }
 }
 
-data Viewer { seat: Seat, arena: Arena, patches: Int = 0 }
-
-fn join(edit peer: Peer) -> Viewer {
-  admission = peer.admit_spectator() else panic("no button is overdue")
-  Viewer { seat: admission.seat, arena: Arena.from_bytes(admission.bytes, 1) }
-}
-
-// Returns false if he's told to join again, and fails if a patch doesn't fit.
-fn Viewer.watch(edit self, edit peer: Peer) -> Bool {
-  :patches(patches) = peer.take_patches(@seat) else return false
-  for patch in patches { @arena.apply_patch(patch) }
-  @patches += patches.size
-  true
-}
+fn admitted(edit peer: Peer) -> Spectator { join(edit peer) else panic("no button is overdue") }
 
 test "a spectator gets only confirmed frames, even when every button is as late as it can be" {
   var peer = Peer(:left), offline = Peer(:left).arena
   for _ in 0..max_delay { peer.tick(:forward) }
-  var viewer = join(edit peer)
+  var viewer = admitted(edit peer)
   for frame in 0..20 {
     button = if frame % 4 < 2 { Button.back } else { :wait }
     peer.receive(button)
     peer.tick(:forward)
-    expect viewer.watch(edit peer)
+    expect viewer.follow(edit peer)
     fight.advance(edit offline, [:forward, button])
     expect viewer.arena.bytes() == offline.bytes()
   }
@@ -69,30 +58,30 @@ fn play_on_time(edit peer: Peer, frames: Int) {
 
 test "admitting a second spectator keeps the first one's patches" {
   var peer = Peer(:left)
-  var first = join(edit peer)
+  var first = admitted(edit peer)
   play_on_time(edit peer, 3)
-  var second = join(edit peer)
+  var second = admitted(edit peer)
   play_on_time(edit peer, 3)
-  expect first.watch(edit peer) and second.watch(edit peer)
+  expect first.follow(edit peer) and second.follow(edit peer)
   expect first.patches == 6 and second.patches == 3
   expect [first, second].all(viewer => viewer.arena.bytes() == peer.arena.copy_of(6))
 }
 
 test "nine late buttons that were guessed right don't fail a match that has a spectator" {
   var peer = Peer(:left)
-  var viewer = join(edit peer)
+  var viewer = admitted(edit peer)
   for _ in 0..9 { peer.tick(:forward) }
   for _ in 0..9 { peer.receive(:wait) }
   expect peer.catch_up() succeeds
-  expect not viewer.watch(edit peer)
-  viewer = join(edit peer)
+  expect not viewer.follow(edit peer)
+  viewer = admitted(edit peer)
   play_on_time(edit peer, 20)
-  expect viewer.watch(edit peer) and viewer.arena.bytes() == peer.arena.copy_of(29)
+  expect viewer.follow(edit peer) and viewer.arena.bytes() == peer.arena.copy_of(29)
 }
 
 test "right guesses can be confirmed after one more frame, which only a spectator notices" {
   var peer = Peer(:left)
-  var viewer = if each(false, true) { some(join(edit peer)) } else { none }
+  var viewer = if each(false, true) { some(admitted(edit peer)) } else { none }
   delay = each(8, 9, 10)
   for _ in 0..delay { peer.tick(:forward) }
   for _ in 0..delay { peer.receive(:wait) }
@@ -103,19 +92,19 @@ test "right guesses can be confirmed after one more frame, which only a spectato
 
   expect peer.catch_up() succeeds
   if edit viewer is some(watching) {
-    expect watching.watch(edit peer) == (delay == 8)
+    expect watching.follow(edit peer) == (delay == 8)
     expect watching.patches == if delay == 8 { 8 } else { 0 }
   }
 }
 
 test "a spectator who leaves gets no more patches, and the others still do" {
   var peer = Peer(:left)
-  var first = join(edit peer), second = join(edit peer)
+  var first = admitted(edit peer), second = admitted(edit peer)
   play_on_time(edit peer, 2)
   peer.dismiss_spectator(first.seat)
-  var third = join(edit peer)
+  var third = admitted(edit peer)
   play_on_time(edit peer, 2)
-  expect not first.watch(edit peer) and second.watch(edit peer) and third.watch(edit peer)
+  expect not first.follow(edit peer) and second.follow(edit peer) and third.follow(edit peer)
   expect second.patches == 4 and third.patches == 2
 }
 
@@ -146,7 +135,7 @@ fn last_confirmed(peer: Peer) -> u64 { peer.checksums.last() else panic("frame 0
 test "spectators never change the players' match, and each is led to its last confirmed frame" (
   events: Events,
 ) {
-  var peer = Peer(:left), unwatched = Peer(:left), viewers = [join(edit peer)].list()
+  var peer = Peer(:left), unwatched = Peer(:left), viewers = [admitted(edit peer)].list()
   var was_overdue = false
   for event in events + [Event.watch(0)] {
     expect players_take(edit peer, event) == players_take(edit unwatched, event)
@@ -156,12 +145,16 @@ test "spectators never change the players' match, and each is led to its last co
     is_overdue = peer.own.size - (peer.checksums.size - 1) > max_delay
     was_overdue = was_overdue or is_overdue
     if event is :admit {
-      if is_overdue { expect peer.admit_spectator() is none } else { viewers.push(join(edit peer)) }
+      if is_overdue {
+        expect peer.admit_spectator() is none
+      } else {
+        viewers.push(admitted(edit peer))
+      }
     }
 
     if event is :watch(choice) {
       edit viewer = viewers[choice % viewers.size]
-      if viewer.watch(edit peer) {
+      if viewer.follow(edit peer) {
         expect rollback.checksum(viewer.arena.bytes()) == last_confirmed(peer)
       } else {
         expect was_overdue
