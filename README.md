@@ -121,8 +121,19 @@ demo/ plays a small fight between two peers whose buttons arrive up to 8 frames 
 the checksum of each confirmed frame, and a spectator joins midway and follows by patches. All three
 have to end with the same bytes as an offline game. demo/netplay.stet is the rollback loop to start
 your own from. It admits any number of spectators, and keeps each one's patches until he takes them
-or is dismissed. If a button is more than 8 frames late, they're told to join again, and nobody can
-until it arrives. Spectators never make the players' match fail.
+or is dismissed.
+
+The loop never waits for a button, so make your game wait before it runs more than 8 frames ahead.
+Otherwise, this is what happens when the button arrives:
+
+| Frames played without it | If it was guessed right | If it was guessed wrong |
+|-|-|-|
+| Up to 8 | The match goes on. | The match rolls back, and goes on. |
+| 9 | The match goes on, but spectators are told to join again. | The match fails as too old. |
+| 10 or more | The match fails as too old. | The match fails as too old. |
+
+From the ninth of those frames, no spectator can join until the match has caught up. Spectators never
+make it fail.
 
     stet build demo/main.stet -o tmp/demo && tmp/demo
 

@@ -2,10 +2,19 @@
 // the guess turns out wrong, rolls back and plays those frames again.
 //
 // Snapshot n is the state before frame n is played. It's confirmed once it rests on no guess.
+//
+// A button is as late as the number of frames that were played without it, counting its own.
+// Nothing here stops the match from running ahead, but once the button arrives, `catch_up` has to
+// reach back to it:
+// - Up to `max_delay` frames late, it always can.
+// - One frame later, the snapshot before the button's frame is gone. If the guess was wrong, the
+//   match fails. If it was right, the match goes on, but the spectators have to join again.
+// - Any later, the snapshot after that frame is gone too, so its checksum can't be taken. The match
+//   fails even if the guess was right.
 import rollback { Arena }
 import ./fight { Button }
 
-// The most frames that can be played before the opponent's button for the first of them arrives.
+// How many frames late a button can be, whatever was guessed and without losing the spectators.
 pub const max_delay = 8
 
 pub type Side = left | right
@@ -22,7 +31,7 @@ pub type Seat { number: Int }
 // A spectator opens these bytes, and then follows by the patches for his seat.
 pub data Admission { seat: Seat, bytes: List<u8> }
 
-// A spectator's next patches, or word that one was missed and he has to be admitted again.
+// A spectator's next patches, or word that he has no seat, since he missed one or was dismissed.
 pub type Feed = patches(List<List<u8>>) | join_again
 
 pub type Peer {
@@ -63,14 +72,15 @@ pub fn Peer.receive(edit self, button: Button) {
   }
 }
 
-// Plays the next frame, with this player's button.
+// Plays the next frame, with this player's button. It catches up first, and fails if that does.
 pub fn Peer.tick(edit self, button: Button) {
   @own.push(button)
   @catch_up()
 }
 
 // Undoes any frames that were played on a wrong guess, and then plays up to the present. It fails
-// if the opponent's button came more than `max_delay` frames late.
+// with `:too_old` if a button has arrived too late, as the top of this file says, and then so does
+// every later call. Spectators make no difference to that.
 pub fn Peer.catch_up(edit self) {
   if @first_wrong_frame is some(frame) {
     @arena.roll_back(frame)
@@ -92,7 +102,8 @@ pub fn Peer.catch_up(edit self) {
   }
 }
 
-// This comes before each new snapshot, which may forget the one that the next patch starts from.
+// Takes the checksum of each newly confirmed snapshot, and sends the patch to it. This comes before
+// each new snapshot, which may forget one that's needed here.
 fn Peer.confirm(edit self) {
   for frame in @checksums.size..=min(@received.size, @assumed.size) {
     @checksums.push(@arena.checksum_of(frame))
@@ -100,8 +111,9 @@ fn Peer.confirm(edit self) {
   }
 }
 
-// The patch's start is gone if its button was later than `max_delay`. The players can go on if it
-// was guessed right, so only the spectators lose their seats.
+// Queues the patch to a snapshot that was just confirmed. Its start is gone only if the button was
+// guessed right and came `max_delay + 1` frames late. The players don't need the patch, so they go
+// on, and the spectators lose their seats.
 fn Peer.send_patch(edit self, frame: Int) {
   if @unsent_patches.is_empty() { return }
   patch = @arena.patch(frame - 1, frame) catch _ {
@@ -120,8 +132,9 @@ pub fn Peer.compare(edit self, theirs: [u64]) {
   }
 }
 
-// Gives a spectator a seat, and the last confirmed snapshot to open. That's gone while a button is
-// more than `max_delay` frames late, so he then gets none, and has to ask again later.
+// Gives a spectator a seat, and the last confirmed snapshot to open. That's gone from when a button
+// is more than `max_delay` frames late until `catch_up` has confirmed it, so he then gets none, and
+// has to ask again later.
 pub fn Peer.admit_spectator(edit self) -> Admission? {
   bytes = @arena.copy_of(@checksums.size - 1) catch _ { return none }
   seat = Seat { number: @seats_given }

@@ -13,6 +13,14 @@ test "a wrong guess can be mended after the longest delay, and no later" {
   }
 }
 
+test "a match runs ahead until a button arrives too late, and then fails for good" {
+  var peer = Peer(:left)
+  for _ in 0..max_delay + each(2, 20) { peer.tick(:wait) }
+  peer.receive(each(Button.wait, Button.fireball))
+  expect peer.catch_up() fails :too_old
+  expect peer.tick(:wait) fails :too_old
+}
+
 test "a right guess needs no rollback" {
   var peer = Peer(:right)
   peer.tick(:forward)
