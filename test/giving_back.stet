@@ -2,29 +2,13 @@
 // The burst, what becomes of it and the use of checksums are drawn at random.
 import random
 import rollback { Arena, Block, History }
+import ./bursts { Burst, write_burst }
 import ./timing { takes_no_longer, time }
 
 const games = 8
 const long_history = 2000
 const block_size = 4 << 20
 const frame_size = 40 << 10
-
-type Burst = fill | scatter | reallocate | clear
-
-fn write_burst(edit arena: Arena, block: Block, burst: Burst) {
-  match burst {
-    :fill => arena.edit_bytes(block, 0, block_size).fill(3)
-    :scatter => for at in 0..block_size by 32 { arena.edit_bytes(block, at, 1).fill(4) }
-    :reallocate => {
-      arena.free(block)
-      _ = arena.allocate(block_size)
-    }
-    :clear => {
-      arena.clear()
-      _ = arena.allocate(block_size)
-    }
-  }
-}
 
 // Each frame saves whole pages and single pieces.
 fn write_frame(edit arena: Arena, block: Block, frame: Int) {
@@ -45,7 +29,7 @@ fn time_game(history: History, seed: Int) -> List<Duration> {
   }
 
   burst = Burst.all[seed % Burst.all.size]
-  write_burst(edit arena, block, burst)
+  write_burst(edit arena, block, burst, block_size, 3)
   for _ in 0..rng.below(3) { _ = arena.snapshot() }
   is_undone = rng.below(2) == 0
   if is_undone { times.push(time(() => arena.roll_back(history))) }

@@ -2,6 +2,7 @@
 // went away.
 import rollback { Arena, Block }
 import sim
+import /test/bursts { write_burst }
 
 const heap_size = 256 << 10
 const block_size = 240 << 10
@@ -30,27 +31,19 @@ fn held_by(arena: Arena) -> Int {
   sim.bytes_allocated(() => copies.push(arena))
 }
 
+fn eighths(amount: Amount) -> Size { block_size / 8 * amount }
+
 fn take_step(edit arena: Arena, block: Block, step: Step, value: u8) {
   match step {
-    :fill(amount) => arena.edit_bytes(block, 0, block_size / 8 * amount).fill(value)
-    :scatter(amount) => for at in 0..block_size / 8 * amount by 32 {
-      arena.edit_bytes(block, at, 1).fill(value)
-    }
-    :fields(amount) => for at in 0..block_size / 8 * amount by 128 {
-      arena.set_u8(block, at, value)
-    }
-    :reallocate => {
-      arena.free(block)
-      _ = arena.allocate(block_size)
-    }
-    :clear => {
-      arena.clear()
-      _ = arena.allocate(block_size)
-    }
+    :fill(amount) => write_burst(edit arena, block, :fill, eighths(amount), value)
+    :scatter(amount) => write_burst(edit arena, block, :scatter, eighths(amount), value)
+    :reallocate => write_burst(edit arena, block, :reallocate, block_size, 0)
+    :clear => write_burst(edit arena, block, :clear, block_size, 0)
+    :fields(amount) => for at in 0..eighths(amount) by 128 { arena.set_u8(block, at, value) }
     :follow(amount) => {
       var player = Arena.from_bytes(arena.bytes(), 2)
       start = player.snapshot()
-      player.edit_bytes(block, 0, block_size / 8 * amount).fill(value)
+      write_burst(edit player, block, :fill, eighths(amount), value)
       arena.apply_patch(player.patch(start, player.snapshot()))
     }
     :ask => _ = arena.checksum_of(arena.oldest_frame())

@@ -1,7 +1,7 @@
 // Makes the same calls on an arena and on the plain version, mistaken ones too, and expects the
 // same answers, the same failures and the same bytes.
 import random
-import rollback { AccessError, Arena, Block, RollbackError }
+import rollback { Arena, Block }
 import ./plain { Plain }
 
 // `blocks` has the last few that were allocated, whether or not they're still live.
@@ -33,11 +33,7 @@ type Step =
 
 type Outcome<T: Owned, Refusal: Owned> = answer(T) | refused(Refusal)
 
-fn outcome<T: Owned>(call: fn() -> T fails AccessError) -> Outcome<T, AccessError> {
-  :answer(call() catch refusal { return :refused(refusal) })
-}
-
-fn frame_outcome<T: Owned>(call: fn() -> T fails RollbackError) -> Outcome<T, RollbackError> {
+fn outcome<T: Owned, Refusal: Owned>(call: fn() -> T fails Refusal) -> Outcome<T, Refusal> {
   :answer(call() catch refusal { return :refused(refusal) })
 }
 
@@ -113,30 +109,21 @@ fn Twins.allocate(edit self, size: Size) {
 }
 
 fn Twins.roll_back(edit self, frame: Int) {
-  @plain.roll_back(frame) catch expected {
-    @arena.roll_back(frame) catch refusal {
-      expect refusal == expected
-      return
-    }
-
-    panic("frame {frame} should have been refused")
-  }
-
-  @arena.roll_back(frame)
+  expect outcome(() => @arena.roll_back(frame)) == outcome(() => @plain.roll_back(frame))
 }
 
 fn Twins.copy_frame(self, frame: Int) {
-  expect frame_outcome(() => @arena.copy_of(frame)) == frame_outcome(() => @plain.copy_of(frame))
+  expect outcome(() => @arena.copy_of(frame)) == outcome(() => @plain.copy_of(frame))
 }
 
 fn Twins.checksum(edit self, frame: Int) {
-  expect frame_outcome(() => @arena.checksum_of(frame))
-    == frame_outcome(() => plain.checksum(@plain.copy_of(frame)))
+  expect outcome(() => @arena.checksum_of(frame))
+    == outcome(() => plain.checksum(@plain.copy_of(frame)))
 }
 
 fn Twins.patch(edit self, from: Int, to: Int) {
-  expect frame_outcome(() => @arena.patch(from, to))
-    == frame_outcome(() => plain.patch(@plain.copy_of(from), @plain.copy_of(to)))
+  expect outcome(() => @arena.patch(from, to))
+    == outcome(() => plain.patch(@plain.copy_of(from), @plain.copy_of(to)))
 }
 
 // If the patch doesn't fit, the same end is reached by one that does.
