@@ -1,7 +1,9 @@
 # rollback
 
-An arena for all of a fighting game's state. Snapshot it every frame, and when an opponent's button
-arrives late, roll back and play those frames again.
+This package is for online fighting games. When an opponent's button arrives late, such a game has
+to rewind a few frames and play them again before it draws the next one. Keep all of your game's state
+in an `Arena`, which is a heap of blocks that link to each other. Take a snapshot after every frame,
+and roll back to one whenever a guess turns out wrong.
 
 - **Snapshots are cheap.** Writes go through the arena, which marks each 1 KiB page that a frame
   changes. It saves just the 16-byte pieces that were written, or the whole page if it's busy. The
@@ -15,7 +17,9 @@ arrives late, roll back and play those frames again.
 
 ## Using it
 
-Add this folder to your project with `stet add PATH/TO/THIS/FOLDER games/rollback`.
+Add this folder to your project with `stet add PATH/TO/THIS/FOLDER games/rollback`. This program
+plays a frame on a wrong guess, mends it, and brings a spectator up to date. Save it as src/main.stet,
+and run it with `stet run`.
 
 ```stet
 import games/rollback { Arena }
@@ -49,16 +53,27 @@ fn main() {
   var spectator = Arena.from_bytes(arena.copy_of(frame), history: 9)
   spectator.apply_patch(arena.patch(frame, confirmed))
   if spectator.root() is some(first) and spectator.get_link(first, opponent) is some(second) {
-    Console.print("Bo has {spectator.get_i32(second, health)} health")  // 99
+    Console.print("Bo has {spectator.get_i32(second, health)} health")
   }
 }
 ```
 
+It prints:
+
+```text
+Frame 1 has the checksum 2719843023632192312
+Bo has 99 health
+```
+
+For a whole game loop, start from [the demo](#the-demo).
+
+## The calls
+
 | Call | What it does |
 |-|-|
-| `Arena(size, history)` | Makes a heap of up to 2 GiB, which keeps its last `history` snapshots. To go back 8 frames from the newest, keep 9. |
+| `Arena(size, history)` | Makes a heap of up to 2 GiB, which never grows, and keeps its last `history` snapshots. To go back 8 frames from the newest, keep 9. |
 | `snapshot()` | Saves the heap, and returns the frame's number. |
-| `roll_back(frame)` | Restores a frame in `oldest_frame()..next_frame()`, and forgets later ones. Otherwise it fails with `:too_old` or `:not_saved`. |
+| `roll_back(frame)` | Restores a frame in `oldest_frame()..next_frame()`, keeps it, and forgets later ones. Otherwise it fails with `:too_old` or `:not_saved`. |
 | `allocate(size)`, `free(block)` | Gives a zeroed `Block` or fails with `OutOfSpace`, and takes one back. |
 | `clear()` | Empties the heap for a new round, which leaves exactly the bytes of a new arena of its size. That takes no snapshot, so frame numbers go on, and it can be rolled back. |
 | `get_u8`, `get_i32`, `get_u64`, and `set_` for each | Reads or writes a number at an offset in a block. |
@@ -147,65 +162,78 @@ A spectator followed by 457 patches, of 36872 bytes in all.
 All three heaps match an offline game, byte for byte.
 ```
 
-## Speed
+## Speed and memory
 
-    stet build test/online_match.stet -o tmp/online_match && tmp/online_match
+An ordinary frame takes a few microseconds, however large the heap is. These are the things that a
+game should plan for.
 
-That plays 400,000 frames on an 8 MiB heap of 20,000 objects. Each frame rewrites about 700 fields
-one at a time, and replaces 4 objects. One frame in three rolls back, which makes a million frames
-played, and 200 spectators get a copy. It takes 3 to 4 seconds on one core of a busy shared server,
-or that many microseconds for each frame played. It peaks at about 16 MB, nearly all of it the two
-heaps.
+- **Write one block's fields together where you can.** The arena remembers the block that it last
+  wrote, and its fields then take one comparison each. Changing blocks on every write costs about
+  8 ns a field.
+- **Leave the heap some room.** Once no gap is an eighth larger than a block, `allocate` may look at
+  every gap of about that size. With 15,000 of them, that takes 0.1 to 0.4 ms a call.
+- **The snapshots hold what their frames wrote,** and up to a quarter more. Once no frame that can be
+  restored needs the room that a burst of writes took, it's kept briefly for the next burst, and given
+  back within 300 snapshots. It goes back to Stet's runtime, which may keep it for reuse, so the
+  process doesn't always shrink.
+- **A long history can stall a frame a little while it fills,** since the system has to supply new
+  pages and the list of frames doubles.
+- **Ask for your first checksum before the match starts.** An arena's first checksum or patch goes
+  through its heap and its history once. From then on, each snapshot records its checksum and the
+  pieces that changed, which take 20 bytes each while the frame before can be restored. A game that
+  never asks pays nothing.
+- **Later checksums and patches are cheap, however old their frames are.** A checksum is just looked
+  up, and a patch costs only what was written between its frames. These calls briefly take up to a few
+  times the size of the pages written. `copy_of` does cost more for an older frame, since it undoes
+  every later one in its copy.
+- **`apply_patch` reads the whole heap each time.** On 8 MiB or more it takes up to twice as long as
+  `from_bytes`, plus up to 2 ms for each MB of the patch, and usually about 1.
 
-Write one block's fields together where you can. The arena remembers the block that it last wrote,
-and its fields then take one comparison each. Changing blocks on every write costs about 8 ns a
-field. bench/odd_loads.stet times that, and other loads that are unlike a match.
+### A knockout
 
-Leave the heap some room. Once no gap is an eighth larger than a block, `allocate` may look at every
-gap of about that size. With 15,000 of them, that takes 0.1 to 0.4 ms a call.
+Emptying the heap for a new round is the largest burst, though a game that never does so pays nothing
+for it. `clear` reads the whole heap once, and writes only the pages that are in use. Those stay saved
+while a frame of the old round can be restored, so a full heap takes twice its size for the next
+`history` snapshots. If you take a snapshot of the empty heap and then fill it again, that frame can be
+restored too, so the peak is about three times the filled size. Checksums about double that. The memory
+is given back once those frames are forgotten.
 
-An arena's first checksum or patch goes through its heap and its history once. That takes about 1 ms
-for 8 MiB, plus 0.1 s for a minute of the match above. From then on, each snapshot records its
-checksum and the pieces that changed, which take 20 bytes each while the frame before can be restored.
-In that match, it adds about 20 microseconds and 11 KB to each frame. A game that never asks pays
-nothing.
+| On a heap of 8 MiB | Time |
+|-|-|
+| `clear`, if the heap is nearly empty | 1 ms |
+| `clear`, if it's full | 5 ms |
+| The next snapshot after that, if you use checksums | 18 ms |
+| Applying the 9 MB patch that empties a nearly full heap | 8 to 15 ms |
 
-After that, a checksum is just looked up, and a patch costs only what was written between its frames,
-however old they are. A minute's 3,600 checksums and patches take about 20 ms, in any order. These
-calls briefly take up to a few times the size of the pages written: to rewrite all of a 2 GiB heap,
-patch it and have a spectator apply that peaked at 17 GB in all. `copy_of` does cost more for an older
-frame, since it undoes every later one in its copy.
+This is what the process holds when a 256 MiB heap, with 224 MiB filled and a history of 9, is emptied,
+saved and filled again:
 
-`apply_patch` reads the whole heap each time. On 8 MiB or more it takes up to twice as long as
-`from_bytes`, plus up to 2 ms for each MB of the patch, and usually about 1. So the 9 MB patch that
-empties a nearly full 8 MiB takes 8 to 15 ms, where `from_bytes` takes 1. On 64 KiB a small patch takes
-about 10 microseconds, where `from_bytes` takes 3.
-
-`clear` reads the whole heap once, and writes only the pages that are in use. On 8 MiB that takes
-about 1 ms if it's nearly empty, and 5 ms if it's full. Those pages stay saved while a frame of the
-old round can be restored, so a full heap takes twice its size for the next `history` snapshots.
-Then that memory is given back. If you use checksums, the first of those snapshots also hashes the
-pages, which takes about 18 ms for a full 8 MiB.
-
-## Memory
-
-The snapshots hold what their frames wrote, and up to a quarter more. Once no frame that can be
-restored needs the room that a burst of writes took, it's kept briefly for the next burst, and given
-back within 300 snapshots. That takes about 1 ms for 60 MiB, however long the history is. It goes back
-to Stet's runtime, which may keep it for reuse, so the process doesn't always shrink.
-
-A knockout is the largest burst. Take a 256 MiB heap with 224 MiB filled and a history of 9. Empty
-it, take a snapshot, and fill it again. Both the old round and the empty heap can then be restored,
-so the peak is about three times the filled size:
-
-| The process holds | Before | At the peak | After 600 quiet frames |
+| | Before | At the peak | After 600 quiet frames |
 |-|-|-|-|
 | With no checksums | 237 MB | 742 MB | 242 MB |
 | With checksums | 237 MB | 1,580 MB | 245 MB |
 
-A frame can stall a little while a long history's memory grows, since the system has to supply new
-pages and the list of frames doubles. In the match above, the worst took 0.6 ms with a history of
-18,000, and 1.3 ms with 140,000.
+### Other measurements
+
+All of these times are for `stet build`, on one core of a busy shared server. "The match" is this one:
+
+    stet build test/online_match.stet -o tmp/online_match && tmp/online_match
+
+It plays 400,000 frames on an 8 MiB heap of 20,000 objects. Each frame rewrites about 700 fields one at
+a time, and replaces 4 objects. One frame in three rolls back, which makes a million frames played, and
+200 spectators get a copy. bench/odd_loads.stet times loads that are unlike a match.
+
+| What | Cost |
+|-|-|
+| The whole match | 3 to 4 s, and about 16 MB, which is nearly all the two heaps |
+| Its slowest frame while a history of 18,000 fills, and of 140,000 | 0.6 ms, and 1.3 ms |
+| The first checksum or patch, on 8 MiB | 1 ms, plus 0.1 s for each minute of the match that's kept |
+| What each of the match's frames adds after that | 20 microseconds and 11 KB |
+| A minute's 3,600 checksums and patches, in any order | 20 ms |
+| `from_bytes`, on 64 KiB and on 8 MiB | 3 microseconds, and 1 ms |
+| Applying a small patch, on 64 KiB | 10 microseconds |
+| Giving back 60 MiB of room, with any history | 1 ms |
+| Rewriting all of a 2 GiB heap, patching it and having a spectator apply that | 17 GB at the peak |
 
 ## What's proved
 
@@ -261,6 +289,8 @@ Nothing is proved about how much time or memory a call takes.
   them on 64 KiB and 512 MiB, when every frame asks and when every 100th does. Nor do they cost
   more for old frames: test/asking_age.stet times them in long histories and short ones, and
   test/replay.stet saves a minute's replay.
+- Using checksums takes memory for the pieces that changed, and not for their whole pages:
+  test/journal_memory.stet measures the process.
 - Only pages that were written are dirty, as compared with a plain version, and the snapshots hold
   at most twice their size. A frame's cost doesn't grow with the heap: test/heap_size.stet times the
   same frames on 64 KiB and 512 MiB, and test/first_snapshot.stet times an arena's first snapshot.
@@ -278,7 +308,7 @@ Nothing is proved about how much time or memory a call takes.
   a block's contents or to the root isn't noticed, and a small one to a block's size may not be. So
   send its `checksum` with a heap that might be damaged.
 - In the demo's loop, the players' match goes the same with spectators as without, and each spectator
-  gets patches that fit or is told to join again.
+  gets patches that fit or is told to join again. A late button does what the table above says.
 - A 2 GiB heap works, with links and patches from one end to the other, and can be emptied.
 
-The remaining indexes and sums in the allocator and the snapshot ring are checked at run time.
+The remaining indexes and sums in the allocator and the snapshots are checked at run time.
