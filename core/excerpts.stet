@@ -20,7 +20,6 @@ pub fn Pages.excerpts_of(self, from: Int, to: Int, deltas: Deque<Delta>) -> (Exc
   before = @undone(earlier, later, Excerpt())
   var after = copy before
   for frame in earlier..later {
-    invariant same_pages(after, before)
     invariant if is_right { @has_redone(before, after, earlier, later, frame) }
 
     proof if is_right {

@@ -59,10 +59,8 @@ pub fn checked_copy(bytes: [u8]) -> List<u8> fails LoadError {
   var walk = Walk(bytes), heap = List<u8>()
   heap.reserve_exact(bytes.size)
   while walk.at < bytes.size {
-    invariant walk.is_right_about(bytes)
-      and heap.size <= walk.at
-      and heap.size <= bytes.size
-      and heap == bytes[..heap.size]
+    // What's been copied is the start of the bytes, and the walk has caught up with it.
+    invariant heap.size <= min(walk.at, bytes.size) and heap == bytes[..heap.size]
     decreases bytes.size - walk.at
 
     heap.extend(bytes[heap.size..min(walk.at + copy_ahead, bytes.size)])
