@@ -3,5 +3,5 @@
 # in Stet gets a development build, which takes twice as long over each piece.
 set -e
 mkdir -p tmp
-stet build test/optimized/patch_time.stet -o tmp/patch_time
+stet build tests/patch_time.stet -o tmp/patch_time
 tmp/patch_time
